@@ -1,0 +1,31 @@
+import ./sock { Style }
+
+// "0120" is a sock with the first cuff, the second heel, the third toe and the first pattern.
+fn socks_of(codes: Str) -> List<Sock> {
+  codes.words().list().map(code => {
+    [cuff, heel, toe, pattern] =
+      code.bytes.map(digit => Style(Int(digit - '0'))) else panic("{code}")
+    Sock { cuff, heel, toe, pattern }
+  })
+}
+
+test "a heap knows its true pair and its near twins" {
+  heap = Heap.of(socks_of("1111 0000 1112 2221 0000 2222 1120 2211 0002")) else panic("refused")
+  expect (heap.puppet, heap.twin) == (1, 4)
+  expect heap.near_twins() == Tally { cuff: 0, heel: 0, toe: 1, pattern: 4 }
+}
+
+test "a heap with no pair is refused" {
+  expect Heap.of([]) is none
+  expect Heap.of(socks_of("0000 1111 2222")) is none
+}
+
+test "a heap with a second pair, or with triplets, is refused" {
+  expect Heap.of(socks_of("0000 0000 1111 1111 2222 2222")) is none
+  expect Heap.of(socks_of("0000 0000 0000 1111 1112 1121 2222 2221 2212")) is none
+}
+
+test "a heap in which one pattern is commoner than another is refused" {
+  expect Heap.of(socks_of("0000 0000 1111 1112 2221 2222")) is not none
+  expect Heap.of(socks_of("0000 0000 1111 1110 2221 2222")) is none
+}
