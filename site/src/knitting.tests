@@ -1,0 +1,42 @@
+import ./sock { differences }
+
+// This counts the slow way, and shares nothing with the search.
+fn pairs_that_differ_in(socks: [Sock], features: [Feature]) -> Int {
+  var pairs = 0
+  for i, a in socks {
+    pairs += socks[..i].count(b => differences(a, b) == features)
+  }
+
+  pairs
+}
+
+test "a heap has the near twins that were asked for" (seed: u32) {
+  var rng = random.new(seed)
+  heap = knit(15, Tally { cuff: 1, heel: 2, toe: 5, pattern: 1 }, edit rng) else panic("gave up")
+  expect heap.socks.size == 15
+  expect pairs_that_differ_in(heap.socks, []) == 1
+  expect Feature.all.map(feature => pairs_that_differ_in(heap.socks, [feature])) == [1, 2, 5, 1]
+}
+
+test "the search gives up on a heap that can't exist" {
+  var rng = random.new(1)
+  expect knit(6, Tally { toe: 16 }, edit rng) is none
+}
+
+test "over many heaps, the true pair has no favorite style and no favorite place" {
+  var rng = random.new(1)
+  var styles = List.filled(12, 0), places = List.filled(12, 0)
+  for _ in 0..900 {
+    heap = knit(12, Tally { cuff: 1, heel: 1, toe: 2, pattern: 1 }, edit rng) else panic("gave up")
+    for feature in Feature.all {
+      styles[Int(feature) * 3 + heap.socks[heap.puppet].style(feature)] += 1
+    }
+
+    places[heap.puppet] += 1
+    places[heap.twin] += 1
+  }
+
+  // Chance would give 300 and 150. The margins are about four standard deviations.
+  expect styles.all(times => (times - 300).abs() <= 56)
+  expect places.all(times => (times - 150).abs() <= 45)
+}
