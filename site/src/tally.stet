@@ -15,3 +15,17 @@ pub fn Tally.at(self, feature: Feature) -> Int {
     :pattern => @pattern
   }
 }
+
+pub fn Tally.features_above_zero(self) -> Int { Feature.all.count(feature => @at(feature) > 0) }
+
+// Of several that tie, this is the first.
+pub fn Tally.highest(self) -> Feature {
+  claim every feature: Feature { @at(result) >= @at(feature) }
+
+  var best = Feature.cuff
+  for feature in Feature.all {
+    if @at(feature) > @at(best) { best = feature }
+  }
+
+  best
+}
