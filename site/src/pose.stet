@@ -9,10 +9,10 @@ pub data Spot { along: F64, across: F64 }
 
 pub const half_width = 23.0
 pub const cuff_end = 24.0
-pub const ankle_start = 104.0
-pub const ankle_end = 148.0
-pub const toe_start = 186.0
-pub const length = 215.0
+pub const ankle_start = 120.0
+pub const ankle_end = 164.0
+pub const toe_start = 201.0
+pub const length = 230.0
 
 // `start` is the middle of the cuff's opening. The angles are in radians: the way that the leg
 // sets off, how far it curves, and how far the foot then turns at the ankle.
