@@ -1,5 +1,3 @@
-import math { pi }
-
 const hanging = Footprint(Pose {})
 
 // A sock that lies from left to right across a hanging one, with its leg at this height.
