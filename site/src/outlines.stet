@@ -37,7 +37,7 @@ fn stops_between(from: F64, to: F64) -> List<F64> {
   stops + [to]
 }
 
-const all_stops = List.filled_by(64, i => tip_start * F64(i) / 64.0)
+const all_stops = List.filled_by(46, i => tip_start * F64(i) / 46.0)
   + List.filled_by(12, i => tip_start + half_width * (pi / 2.0 * F64(i) / 12.0).sin())
 
 // How far the sock reaches from its middle, leaving out the heel.

@@ -1,8 +1,11 @@
+import ./geometry { Point }
+import ./pose { Pose }
+
 const hanging = Footprint(Pose {})
 
 // A sock that lies from left to right across a hanging one, with its leg at this height.
 fn crossing_at(y: F64) -> Footprint {
-  Footprint(Pose { start: Point { x: -40.0, y }, heading: 0.0, ankle: 0.0 })
+  Footprint(Pose { start: Point { x: -10.0, y }, heading: 0.0, ankle: 0.0 })
 }
 
 test "a sock may cross another's leg, but not its cuff, heel or foot" {
@@ -20,4 +23,12 @@ test "the bounds of a pile hold its socks, with less than half a sock's width to
   bounds = pile.bounds()
   expect bounds.left <= 100 - 27 and 100 + 23 <= bounds.right < 100 + 46
   expect bounds.top <= 50 and 50 + 230 <= bounds.bottom < 50 + 230 + 23
+}
+
+test "a sock whose leg would lie on a cuff is tucked underneath" {
+  var pile = Pile()
+  expect pile.add(hanging)
+  under = Footprint(Pose { start: Point { x: -76.0, y: 5.0 }, heading: 0.0, ankle: 0.0 })
+  expect pile.add(under)
+  expect pile.layers.map(layer => layer.pose) == [under.pose, hanging.pose]
 }

@@ -31,7 +31,7 @@ test "socks overlap, but no sock's outline is over a feature" {
     }
   }
 
-  expect overlaps >= 6
+  expect overlaps >= 10
 }
 
 test "a pile takes the shape of its space" {
