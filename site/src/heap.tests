@@ -1,13 +1,4 @@
-import ./sock { Style }
-
-// "0120" is a sock with the first cuff, the second heel, the third toe and the first pattern.
-fn socks_of(codes: Str) -> List<Sock> {
-  codes.words().list().map(code => {
-    [cuff, heel, toe, pattern] =
-      code.bytes.map(digit => Style(Int(digit - '0'))) else panic("{code}")
-    Sock { cuff, heel, toe, pattern }
-  })
-}
+import ./samples { socks_of }
 
 test "a heap knows its true pair and its near twins" {
   heap = Heap.of(socks_of("1111 0000 1112 2221 0000 2222 1120 2211 0002")) else panic("refused")

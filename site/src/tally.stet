@@ -16,6 +16,10 @@ pub fn Tally.at(self, feature: Feature) -> Int {
   }
 }
 
+pub fn Tally.plus(self, other: Tally) -> Tally {
+  Tally.by(feature => @at(feature) + other.at(feature))
+}
+
 pub fn Tally.features_above_zero(self) -> Int { Feature.all.count(feature => @at(feature) > 0) }
 
 // Of several that tie, this is the first.
