@@ -1,0 +1,74 @@
+// A whole game: five heaps, each one built around what was skipped in the one before.
+import random { Rng }
+import ./hunt { Hunt, Outcome }
+import ./knitting { knit }
+import ./loads { Load }
+import ./pile { Pile }
+import ./recipe { Recipe, heaps_per_wash }
+import ./sock { Feature }
+import ./tally { Tally }
+import ./tossing { toss }
+
+// The sock at each position in the hunt's heap lies at the same position in the pile.
+pub type Wash { pub readonly earlier: List<Hunt>, pub readonly hunt: Hunt, pub readonly pile: Pile }
+  claim @pile.layers.size == @hunt.heap.socks.size
+
+// `skips` are from the last heap that the player searched, and `aspect` is the shape of her screen.
+pub fn Wash.new(skips: Tally, aspect: F64, edit rng: Rng) -> Wash {
+  deal([], Recipe.first(skips), aspect, edit rng)
+}
+
+fn deal(take earlier: List<Hunt>, recipe: Recipe, aspect: F64, edit rng: Rng) -> Wash {
+  claim result.hunt.heap.near_twins() == recipe.near_twins
+
+  heap = knit(recipe.size, recipe.near_twins, edit rng) else panic("a heap couldn't be knitted")
+  Wash { earlier, hunt: Hunt(heap), pile: toss(recipe.size, aspect, edit rng) }
+}
+
+pub fn Wash.load(self) -> Load { Load.all[@earlier.size] }
+
+pub fn Wash.is_on_last_heap(self) -> Bool { @earlier.size == heaps_per_wash - 1 }
+
+pub fn Wash.hunts(self) -> List<Hunt> { @earlier + [@hunt] }
+
+pub fn Wash.time(self) -> Duration {
+  var total = @hunt.time()
+  for hunt in @earlier { total += hunt.time() }
+
+  total
+}
+
+pub fn Wash.skips(self) -> Tally {
+  Tally.by(feature => @hunt.skips.at(feature) + @earlier.sum(hunt => hunt.skips.at(feature)))
+}
+
+pub fn Wash.false_matches(self) -> Int { @hunts().sum(hunt => hunt.false_matches) }
+
+pub fn Wash.next_recipe(self) -> Recipe {
+  Recipe { size: @hunt.heap.socks.size, near_twins: @hunt.heap.near_twins() }.next(@hunt.skips)
+}
+
+// Returns none if the pair hasn't been found yet, or if this heap is the last.
+pub fn Wash.with_next_heap(self, aspect: F64, edit rng: Rng) -> Wash? {
+  claim (result is none) == (not @hunt.is_solved or @is_on_last_heap())
+
+  // After a false match, the heap that's dealt has more near twins in just the skipped features.
+  spec skipped_any = any feature: Feature { @hunt.skips.at(feature) > 0 }
+  claim if result is some(next) and skipped_any {
+    every feature: Feature {
+      (next.hunt.heap.near_twins().at(feature) > @hunt.heap.near_twins().at(feature))
+        == (@hunt.skips.at(feature) > 0)
+    }
+  }
+
+  if not @hunt.is_solved or @is_on_last_heap() { return none }
+  deal(@hunts(), @next_recipe(), aspect, edit rng)
+}
+
+pub fn Wash.tap(edit self, at: Int) -> Outcome { @hunt.tap(at) }
+
+pub fn Wash.put_down(edit self) { @hunt.put_down() }
+
+pub fn Wash.take_hint(edit self) -> Feature? { @hunt.take_hint() }
+
+pub fn Wash.spend(edit self, time: Duration) { @hunt.spend(time) }
