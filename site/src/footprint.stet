@@ -40,6 +40,8 @@ pub fn Footprint.moved(self, x: Int, y: Int) -> Footprint {
 
 pub fn Footprint.middle(self) -> Disc { @body[slice_count / 2] }
 
+pub fn Footprint.window(self, feature: Feature) -> Disc { @windows[Int(feature)] }
+
 pub spec fn leaves_in_view(upper: Footprint, lower: Footprint) -> Bool {
   every window in lower.windows {
     every disc in upper.body { are_apart(disc, window) }

@@ -21,6 +21,18 @@ path {
 
 .edge {
   fill: none;
-  stroke: var(--ink);
-  stroke-width: 2;
+  stroke: var(--edge-color, var(--ink));
+  stroke-width: var(--edge-width, 2);
+}
+
+.ring {
+  fill: none;
+  pointer-events: none;
+  stroke: white;
+  stroke-width: 6;
+}
+
+.ring circle + circle {
+  stroke: var(--alarm);
+  stroke-width: 3;
 }

@@ -1,4 +1,5 @@
 // Draws one sock, inside an <svg>.
+import ./geometry { Disc }
 import ./loads { Load }
 import ./outlines
 import ./pose { Pose, Spot, cuff_end }
@@ -33,5 +34,13 @@ pub view Drawing(sock: Sock, pose: Pose, load: Load) {
     <path class="heel" d={path_of(pose, [outlines.of(:heel)])} fill={load.yarn(sock.heel).color}/>
     <path class="toe" d={path_of(pose, [outlines.of(:toe)])} fill={load.yarn(sock.toe).color}/>
     <path class="edge" d={@outline}/>
+  </g>
+}
+
+// A ring that points out a feature.
+pub view Ring(around: Disc) {
+  <g class="ring">
+    <circle cx={around.x} cy={around.y} r={around.radius + 2}/>
+    <circle cx={around.x} cy={around.y} r={around.radius + 2}/>
   </g>
 }

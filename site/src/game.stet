@@ -1,0 +1,76 @@
+// The state of the page, and all that the player can do to it.
+import random { Rng }
+import ./hunt { FalseMatch }
+import ./sock { Feature }
+import ./tally { Tally }
+import ./wash { Wash }
+
+// The latest thing that happened in this heap.
+pub type News = dealt | picked_up | false_match(FalseMatch) | hinted(Feature) | found
+
+pub var wash: Wash? = none
+pub var news = News.dealt
+
+var clock_read_at = Clock.monotonic()
+
+live is_searching = @wash is some(wash) and not wash.hunt.is_solved
+
+task run_clock {
+  run while @is_searching
+
+  loop {
+    await sleep(100ms)
+    read_clock()
+  }
+}
+
+// Charges the time since the clock was last read to the heap that's being searched.
+fn read_clock() {
+  now = Clock.monotonic()
+  if @is_searching and edit @wash is some(wash) { wash.spend(now - @clock_read_at) }
+  @clock_read_at = now
+}
+
+pub fn start() {
+  var rng = new_rng()
+  begin(Wash(@wash?.hunt.skips else Tally {}, heap_aspect(), edit rng))
+}
+
+pub fn deal_next_heap() {
+  current = @wash else return
+  var rng = new_rng()
+  if current.with_next_heap(heap_aspect(), edit rng) is some(next) { begin(next) }
+}
+
+// The time that it took to deal isn't the player's.
+fn begin(take dealt: Wash) {
+  @wash = dealt
+  @news = :dealt
+  @clock_read_at = Clock.monotonic()
+}
+
+fn new_rng() -> Rng { random.new(Random.below(1 << 48)) }
+
+// About how wide the space for the heap is, over its height. The puppet is beside the heap in a
+// wide window, and below it in a tall one.
+fn heap_aspect() -> F64 {
+  (width, height) = Window.size()
+  shape = F64(width) / F64(max(height, 1))
+  (if width > height { shape * 0.86 } else { shape * 1.42 }).clamp(0.5, 2.2)
+}
+
+pub fn tap(at: Int) {
+  read_clock()
+  edit current = @wash else return
+  @news = match current.tap(at) {
+    :ignored | :put_down => return
+    :picked_up => :picked_up
+    :false_match(pair) => :false_match(pair)
+    :found => :found
+  }
+}
+
+pub fn take_hint() {
+  edit current = @wash else return
+  if current.take_hint() is some(feature) { @news = :hinted(feature) }
+}

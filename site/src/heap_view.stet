@@ -1,0 +1,56 @@
+// The heap, in which each sock is a button.
+import ./game
+import ./hunt { FalseMatch, Hunt }
+import ./loads { Load }
+import ./outlines
+import ./pile { Pile }
+import ./sock_view { Drawing, Ring, path_of }
+
+const margin = 8
+
+pub view HeapOfSocks(hunt: Hunt, pile: Pile, load: Load) {
+  live bounds = pile.bounds()
+  live width = @bounds.right - @bounds.left + 2 * margin
+  live height = @bounds.bottom - @bounds.top + 2 * margin
+  live false_match: FalseMatch? = if game.news is :false_match(pair) { pair } else { none }
+
+  <svg
+    class="heap"
+    viewBox="{@bounds.left - margin} {@bounds.top - margin} {@width} {@height}"
+    role="group"
+    aria-label="The heap"
+  >
+    // The glow goes under the whole heap, so that it can't hide anything.
+    for at, layer in pile.layers key at {
+      if hunt.held == at or (hunt.is_solved and hunt.is_true_pair(at)) {
+        <path class="glow" d={path_of(layer.pose, [outlines.whole_sock()])}/>
+      }
+    }
+    for at, sock in hunt.heap.socks key at {
+      is_out = if hunt.is_solved { not hunt.is_true_pair(at) } else { hunt.is_ruled_out(at) }
+      <g
+        id="sock-{at}"
+        class="sock"
+        class.faded={is_out}
+        class.mistaken={@false_match is some(pair) and (at == pair.first or at == pair.second)}
+        role="button"
+        tabindex={if is_out { -1 } else { 0 }}
+        aria-label={load.describe(sock)}
+        aria-pressed={hunt.held == at}
+        aria-disabled={is_out or hunt.is_solved}
+        style.animation-delay="{at * 8}ms"
+        on.click={game.tap(at)}
+        on.keydown.enter.prevent={if not event.repeat { game.tap(at) }}
+        on.keydown.space.prevent={if not event.repeat { game.tap(at) }}
+      >
+        <Drawing sock={sock} pose={pile.layers[at].pose} load={load}/>
+      </g>
+    }
+    if @false_match is some(pair) {
+      for feature in pair.skipped {
+        <Ring around={pile.layers[pair.first].window(feature)}/>
+        <Ring around={pile.layers[pair.second].window(feature)}/>
+      }
+    }
+  </svg>
+}

@@ -1,0 +1,104 @@
+/* No part's size depends on its words, so the heap never shifts under the player's finger. */
+.play {
+  display: grid;
+  grid-template:
+    "header header" clamp(3.5rem, 11vh, 6rem)
+    "aside basket" minmax(0, 1fr)
+    / clamp(13rem, 22vw, 20rem) minmax(0, 1fr);
+  gap: 0.5rem 1.25rem;
+  height: 100dvh;
+  padding: 0 1.25rem 1.25rem;
+}
+
+header {
+  grid-area: header;
+  display: flex;
+  align-items: center;
+  gap: 0.75rem;
+}
+
+hgroup {
+  flex: none;
+  margin-right: auto;
+}
+
+h1 {
+  margin: 0;
+  font-size: clamp(1.1rem, 3.6vmin, 1.8rem);
+  line-height: 1.1;
+}
+
+hgroup p {
+  margin: 0;
+  color: var(--soft-ink);
+  font-size: clamp(0.75rem, 2vmin, 0.95rem);
+}
+
+.clock {
+  flex: none;
+  width: 3.8em;
+  margin: 0;
+  font-size: clamp(1.2rem, 4.2vmin, 2.1rem);
+  font-variant-numeric: tabular-nums;
+  font-weight: 800;
+  text-align: right;
+  white-space: nowrap;
+}
+
+.basket {
+  grid-area: basket;
+  padding: clamp(6px, 1.8vmin, 16px);
+  border: 2px solid var(--ink);
+  border-radius: clamp(22px, 6vmin, 52px);
+  background: repeating-linear-gradient(55deg, #e3b273 0 11px, #b9803f 11px 13px, #d39c58 13px 22px, #b9803f 22px 24px);
+  box-shadow: 0 5px 0 var(--shade);
+}
+
+.sheet {
+  position: relative;
+  height: 100%;
+  border: 2px solid var(--ink);
+  border-radius: clamp(16px, 4.4vmin, 38px);
+  background: #f7eedd;
+  box-shadow: inset 0 4px 18px rgb(120 80 30 / 0.25);
+}
+
+aside {
+  grid-area: aside;
+  display: grid;
+  grid-template:
+    "bubble" minmax(0, 1fr)
+    "puppet" minmax(0, 1fr)
+    "step" auto
+    / minmax(0, 1fr);
+  min-height: 0;
+}
+
+.step {
+  grid-area: step;
+}
+
+@media (orientation: portrait) {
+  .play {
+    grid-template:
+      "header" clamp(3.5rem, 8vh, 6rem)
+      "basket" minmax(0, 1fr)
+      "aside" 10rem
+      / minmax(0, 1fr);
+    padding: 0 0.4rem 0.6rem;
+  }
+
+  header {
+    gap: 0.4rem;
+    padding-inline: 0.4rem;
+  }
+
+  aside {
+    grid-template:
+      "puppet bubble" minmax(0, 1fr)
+      "puppet step" auto
+      / clamp(5.5rem, 22vw, 9rem) minmax(0, 1fr);
+    gap: 0.5rem 0.6rem;
+    padding: 0.2rem 0.4rem 0 0;
+  }
+}

@@ -1,0 +1,41 @@
+// The screen on which a heap is searched.
+import icons { Icon }
+import ./game
+import ./heap_view { HeapOfSocks }
+import ./hunt { hint_penalty }
+import ./recipe { heaps_per_wash }
+import ./wash { Wash }
+import ./words
+
+pub view PlayScreen(wash: Wash) {
+  <div class="play">
+    <header>
+      <hgroup>
+        <h1>{wash.load().title}</h1>
+        <p>"Heap {wash.earlier.size + 1} of {heaps_per_wash} · {wash.pile.layers.size} socks"</p>
+      </hgroup>
+      <p class="clock" role="timer" aria-label="Time">{words.time(wash.time())}</p>
+    </header>
+    <div class="basket">
+      <div class="sheet">
+        <HeapOfSocks key={wash.earlier.size} hunt={wash.hunt} pile={wash.pile} load={wash.load()}/>
+      </div>
+    </div>
+    <aside>
+      <NextStep wash={wash}/>
+    </aside>
+  </div>
+}
+
+view NextStep(wash: Wash) {
+  if not wash.hunt.is_solved {
+    <button class="step" disabled={not wash.hunt.has_hint()} on.click={game.take_hint()}>
+      <Icon name={icons.lightbulb}/>
+      "Hint (+{hint_penalty.ms() / 1000} s)"
+    </button>
+  } else if wash.is_on_last_heap() {
+    <button class="step primary" autofocus on.click={game.start()}>"Wash again"</button>
+  } else {
+    <button class="step primary" autofocus on.click={game.deal_next_heap()}>"Next heap"</button>
+  }
+}

@@ -1,0 +1,56 @@
+// A player for the page tests, who knows only what the page shows.
+import test_tabs { BrowserTab, css, open_tab }
+
+pub const parts: List<Text> = ["cuff", "heel", "toe", "pattern"]
+
+pub fn start_wash() -> BrowserTab {
+  tab = open_tab("/")
+  tab.click("Start the wash")
+  tab
+}
+
+pub fn sock(at: Int) -> Text { css("#sock-{at}") }
+
+// Each sock as its label has it, such as ["red", "navy", "red", "dots"].
+pub fn read_heap(tab: BrowserTab) -> List<List<Text>> {
+  List.filled_by(Size(tab.count(css(".sock"))), at => {
+    label = tab.attribute(sock(at), "aria-label") else panic("a sock has no label")
+    label.split_text(", ").list().map(part => "{part.cut(' ').0}")
+  })
+}
+
+// The positions of the pairs that differ in these parts, and in no others.
+pub fn pairs_differing_in(heap: [List<Text>], wanted: [Text]) -> List<(Int, Int)> {
+  var pairs = List<(Int, Int)>()
+  for second, b in heap {
+    for first, a in heap[..second] {
+      if [0, 1, 2, 3].all(i => (a[i] != b[i]) == wanted.has(parts[i])) {
+        pairs.push((first, second))
+      }
+    }
+  }
+
+  pairs
+}
+
+pub fn near_twin_counts(tab: BrowserTab) -> List<Int> {
+  heap = read_heap(tab)
+  parts.map(part => Int(pairs_differing_in(heap, [part]).size))
+}
+
+pub fn find_pair(tab: BrowserTab, differing_in: [Text]) -> (Int, Int) {
+  pairs_differing_in(read_heap(tab), differing_in).first() else panic("there's no such pair")
+}
+
+// The middle of a bent sock's box may be off the sock, so this sends the click to the sock itself.
+pub fn tap(tab: BrowserTab, at: Int) { tab.fire_event(sock(at), "click") }
+
+pub fn fall_for(tab: BrowserTab, differing_in: [Text]) {
+  (first, second) = find_pair(tab, differing_in)
+  tap(tab, first)
+  tap(tab, second)
+}
+
+pub fn solve(tab: BrowserTab) { fall_for(tab, []) }
+
+pub fn clock(tab: BrowserTab) -> Text { tab.texts(css(".clock")).join("|") }

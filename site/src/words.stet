@@ -1,0 +1,13 @@
+// Small pieces of English.
+
+// Such as "7.4 s" or "1:02.0".
+pub fn time(duration: Duration) -> Text {
+  tenths = duration.ms() / 100
+  (minutes, seconds) = (tenths / 600, tenths / 10 % 60)
+  if minutes == 0 { return "{seconds}.{tenths % 10} s" }
+  "{minutes}:{seconds.zero_pad(2)}.{tenths % 10}"
+}
+
+expect time(0s) == "0.0 s"
+expect time(59_999ms) == "59.9 s"
+expect time(62s) == "1:02.0"
