@@ -2,7 +2,7 @@ import ./game
 import ./play_screen { PlayScreen }
 
 view Page() {
-  <main class="light">
+  <main>
     if game.wash is some(wash) {
       <PlayScreen wash={wash}/>
     } else {

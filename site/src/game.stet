@@ -6,7 +6,7 @@ import ./tally { Tally }
 import ./wash { Wash }
 
 // The latest thing that happened in this heap.
-pub type News = dealt | picked_up | false_match(FalseMatch) | hinted(Feature) | found
+pub type News = dealt | picked_up | put_down | false_match(FalseMatch) | hinted(Feature) | found
 
 pub var wash: Wash? = none
 pub var news = News.dealt
@@ -63,7 +63,8 @@ pub fn tap(at: Int) {
   read_clock()
   edit current = @wash else return
   @news = match current.tap(at) {
-    :ignored | :put_down => return
+    :ignored => return
+    :put_down => :put_down
     :picked_up => :picked_up
     :false_match(pair) => :false_match(pair)
     :found => :found

@@ -9,6 +9,7 @@
 }
 
 .sock {
+  opacity: 1;
   outline: none;
   transition: opacity 300ms;
   animation: land 240ms ease-out backwards;

@@ -4,6 +4,8 @@ import ./hunt { FalseMatch, Hunt }
 import ./loads { Load }
 import ./outlines
 import ./pile { Pile }
+import ./pose { Pose, Spot, toe_start }
+import ./puppet { Eye }
 import ./sock_view { Drawing, Ring, path_of }
 
 const margin = 8
@@ -44,6 +46,7 @@ pub view HeapOfSocks(hunt: Hunt, pile: Pile, load: Load) {
         on.keydown.space.prevent={if not event.repeat { game.tap(at) }}
       >
         <Drawing sock={sock} pose={pile.layers[at].pose} load={load}/>
+        if hunt.is_solved and not is_out { <Eyes pose={pile.layers[at].pose}/> }
       </g>
     }
     if @false_match is some(pair) {
@@ -53,4 +56,12 @@ pub view HeapOfSocks(hunt: Hunt, pile: Pile, load: Load) {
       }
     }
   </svg>
+}
+
+// The pair wake up once they've been found.
+view Eyes(pose: Pose) {
+  for across in [-12.0, 12.0] key across > 0.0 {
+    place = pose.place(Spot { along: toe_start - 12.0, across })
+    <Eye x={place.x} y={place.y} size={13.0}/>
+  }
 }

@@ -74,8 +74,46 @@ aside {
   min-height: 0;
 }
 
+.bubble {
+  grid-area: bubble;
+  position: relative;
+  align-self: end;
+  margin: 0 0 1.1rem;
+  padding: 0.8em 1em;
+  border: 2px solid var(--ink);
+  border-radius: 1.1em;
+  background: var(--paper);
+  font-size: clamp(0.8rem, 2.3vh, 1.1rem);
+  line-height: 1.3;
+}
+
+.bubble strong {
+  display: block;
+  font-size: 1.12em;
+}
+
+.bubble::after {
+  content: "";
+  position: absolute;
+  top: 100%;
+  left: 72%;
+  width: 16px;
+  height: 16px;
+  border: solid var(--ink);
+  border-width: 0 2px 2px 0;
+  background: inherit;
+  transform: translate(-50%, -7px) rotate(45deg);
+}
+
+.portrait {
+  grid-area: puppet;
+  min-height: 0;
+  margin-bottom: -0.9rem;
+}
+
 .step {
   grid-area: step;
+  position: relative;
 }
 
 @media (orientation: portrait) {
@@ -100,5 +138,23 @@ aside {
       / clamp(5.5rem, 22vw, 9rem) minmax(0, 1fr);
     gap: 0.5rem 0.6rem;
     padding: 0.2rem 0.4rem 0 0;
+  }
+
+  .portrait {
+    margin: 0;
+  }
+
+  .bubble {
+    align-self: stretch;
+    align-content: center;
+    margin: 0;
+    padding: 0.3em 0.8em;
+    font-size: clamp(0.78rem, 3.7vw, 1.15rem);
+  }
+
+  .bubble::after {
+    top: 60%;
+    left: 0;
+    transform: translate(-9px, -50%) rotate(135deg);
   }
 }

@@ -3,7 +3,10 @@ import icons { Icon }
 import ./game
 import ./heap_view { HeapOfSocks }
 import ./hunt { hint_penalty }
+import ./puppet { Puppet }
 import ./recipe { heaps_per_wash }
+import ./sock { Feature }
+import ./speech { speech }
 import ./wash { Wash }
 import ./words
 
@@ -22,8 +25,19 @@ pub view PlayScreen(wash: Wash) {
       </div>
     </div>
     <aside>
+      <Narrator wash={wash}/>
       <NextStep wash={wash}/>
     </aside>
+  </div>
+}
+
+view Narrator(wash: Wash) {
+  live said = speech(wash, game.news)
+  live known: List<Feature> = if wash.hunt.is_solved { Feature.all } else { wash.hunt.hints }
+
+  <p class="bubble" role="status"><strong>{@said.cry}</strong> " " <span>{@said.detail}</span></p>
+  <div class="portrait">
+    <Puppet sock={wash.hunt.puppet()} load={wash.load()} known={@known} mood={@said.mood}/>
   </div>
 }
 
@@ -31,7 +45,7 @@ view NextStep(wash: Wash) {
   if not wash.hunt.is_solved {
     <button class="step" disabled={not wash.hunt.has_hint()} on.click={game.take_hint()}>
       <Icon name={icons.lightbulb}/>
-      "Hint (+{hint_penalty.ms() / 1000} s)"
+      "Hint (+{words.seconds(hint_penalty)})"
     </button>
   } else if wash.is_on_last_heap() {
     <button class="step primary" autofocus on.click={game.start()}>"Wash again"</button>

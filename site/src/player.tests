@@ -54,3 +54,5 @@ pub fn fall_for(tab: BrowserTab, differing_in: [Text]) {
 pub fn solve(tab: BrowserTab) { fall_for(tab, []) }
 
 pub fn clock(tab: BrowserTab) -> Text { tab.texts(css(".clock")).join("|") }
+
+pub fn speech(tab: BrowserTab) -> Text { tab.texts(css(".bubble span")).join("|") }

@@ -1,4 +1,5 @@
 // Small pieces of English.
+import ./sock { Feature }
 
 // Such as "7.4 s" or "1:02.0".
 pub fn time(duration: Duration) -> Text {
@@ -11,3 +12,17 @@ pub fn time(duration: Duration) -> Text {
 expect time(0s) == "0.0 s"
 expect time(59_999ms) == "59.9 s"
 expect time(62s) == "1:02.0"
+
+// Such as "cuff, heel and toe".
+pub fn list(items: [Text]) -> Text {
+  if items.size <= 1 { return items.join("") }
+  "{items[..items.size - 1].join(", ")} and {items[items.size - 1]}"
+}
+
+expect list(["cuff"]) == "cuff"
+expect list(["cuff", "heel", "toe"]) == "cuff, heel and toe"
+
+// Such as "heels and toes".
+pub fn plurals(features: [Feature]) -> Text { list(features.map(feature => "{feature.name}s")) }
+
+pub fn seconds(duration: Duration) -> Text { "{duration.ms() / 1000} s" }

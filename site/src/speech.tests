@@ -1,0 +1,50 @@
+import test_tabs { BrowserTab, css }
+import ./loads { Yarn }
+import ./player { fall_for, find_pair, read_heap, solve, start_wash, tap }
+
+with test_tabs
+
+test "the puppet says what was different about a false match" {
+  tab = start_wash()
+  heap = read_heap(tab)
+  (first, second) = find_pair(tab, ["heel"])
+  fall_for(tab, ["heel"])
+  expect player.speech(tab) == "Look at the heels: {heap[first][1]} and {heap[second][1]}."
+  fall_for(tab, ["cuff", "toe", "pattern"])
+  expect player.speech(tab) == "The cuffs, toes and patterns are different."
+  solve(tab)
+  expect player.speech(tab)
+    == "You skipped cuffs, heels, toes and patterns. The next heap has more socks that differ only there."
+}
+
+test "the puppet stops asking for a twin once the sock is put down" {
+  tab = start_wash()
+  tap(tab, 0)
+  expect player.speech(tab) == "Tap its twin, or tap it again to put it down."
+  tap(tab, 0)
+  expect player.speech(tab) == "Tap the only two socks that match exactly."
+}
+
+// The names of the yarns on the puppet's cuff, heel and toe.
+fn portrait(tab: BrowserTab) -> List<Text> {
+  ["cuff", "heel", "toe"].map(part => {
+    fill = tab.attribute(css(".puppet .{part}"), "fill") else panic("the puppet has no {part}")
+    Yarn.all.first_where(yarn => yarn.color == fill)?.name else "?"
+  })
+}
+
+fn has_pattern(tab: BrowserTab) -> Bool { tab.count(css("#puppet-fabric:has(path)")) == 1 }
+
+test "the puppet gives nothing away until a hint, and is shown whole once it's found" {
+  tab = start_wash()
+  pair = read_heap(tab)[find_pair(tab, []).0]
+  expect portrait(tab) == ["?", "?", "?"] and not has_pattern(tab)
+  tab.click("Hint (+10 s)")
+  expect player.speech(tab) == "I have {pair[3]}!"
+  expect portrait(tab) == ["?", "?", "?"] and has_pattern(tab)
+  tab.click("Hint (+10 s)")
+  expect player.speech(tab) == "My cuff is {pair[0]}!"
+  expect portrait(tab) == [pair[0], "?", "?"] and tab.count(css(".sock .eye")) == 0
+  solve(tab)
+  expect portrait(tab) == pair[..3] and tab.count(css(".sock .eye")) == 4
+}
