@@ -34,6 +34,11 @@ hgroup p {
   font-size: clamp(0.75rem, 2vmin, 0.95rem);
 }
 
+.line {
+  flex: 1;
+  height: 92%;
+}
+
 .clock {
   flex: none;
   width: 3.8em;
@@ -156,5 +161,11 @@ aside {
     top: 60%;
     left: 0;
     transform: translate(-9px, -50%) rotate(135deg);
+  }
+}
+
+@media (max-width: 34rem) {
+  .line {
+    display: none;
   }
 }

@@ -1,5 +1,6 @@
 // The screen on which a heap is searched.
 import icons { Icon }
+import ./clothesline { Clothesline }
 import ./game
 import ./heap_view { HeapOfSocks }
 import ./hunt { hint_penalty }
@@ -17,6 +18,7 @@ pub view PlayScreen(wash: Wash) {
         <h1>{wash.load().title}</h1>
         <p>"Heap {wash.earlier.size + 1} of {heaps_per_wash} · {wash.pile.layers.size} socks"</p>
       </hgroup>
+      <div class="line"><Clothesline pairs={wash.pairs()}/></div>
       <p class="clock" role="timer" aria-label="Time">{words.time(wash.time())}</p>
     </header>
     <div class="basket">

@@ -1,5 +1,6 @@
 // A player for the page tests, who knows only what the page shows.
 import test_tabs { BrowserTab, css, open_tab }
+import ./loads { Yarn }
 
 pub const parts: List<Text> = ["cuff", "heel", "toe", "pattern"]
 
@@ -56,3 +57,11 @@ pub fn solve(tab: BrowserTab) { fall_for(tab, []) }
 pub fn clock(tab: BrowserTab) -> Text { tab.texts(css(".clock")).join("|") }
 
 pub fn speech(tab: BrowserTab) -> Text { tab.texts(css(".bubble span")).join("|") }
+
+// What's really drawn for the cuff, heel and toe of the one sock that this selector matches.
+pub fn yarns(tab: BrowserTab, selector: Str) -> List<Text> {
+  parts[..3].map(part => {
+    fill = tab.attribute(css("{selector} .{part}"), "fill") else panic("there's no {part}")
+    Yarn.all.first_where(yarn => yarn.color == fill)?.name else "?"
+  })
+}

@@ -1,6 +1,5 @@
 import test_tabs { BrowserTab, css }
-import ./loads { Yarn }
-import ./player { fall_for, find_pair, read_heap, solve, start_wash, tap }
+import ./player { fall_for, find_pair, read_heap, solve, start_wash, tap, yarns }
 
 with test_tabs
 
@@ -25,13 +24,7 @@ test "the puppet stops asking for a twin once the sock is put down" {
   expect player.speech(tab) == "Tap the only two socks that match exactly."
 }
 
-// The names of the yarns on the puppet's cuff, heel and toe.
-fn portrait(tab: BrowserTab) -> List<Text> {
-  ["cuff", "heel", "toe"].map(part => {
-    fill = tab.attribute(css(".puppet .{part}"), "fill") else panic("the puppet has no {part}")
-    Yarn.all.first_where(yarn => yarn.color == fill)?.name else "?"
-  })
-}
+fn portrait(tab: BrowserTab) -> List<Text> { yarns(tab, ".puppet") }
 
 fn has_pattern(tab: BrowserTab) -> Bool { tab.count(css("#puppet-fabric:has(path)")) == 1 }
 

@@ -5,7 +5,7 @@ import ./knitting { knit }
 import ./loads { Load }
 import ./pile { Pile }
 import ./recipe { Recipe, heaps_per_wash }
-import ./sock { Feature }
+import ./sock { Feature, Sock }
 import ./tally { Tally }
 import ./tossing { toss }
 
@@ -30,6 +30,11 @@ pub fn Wash.load(self) -> Load { Load.all[@earlier.size] }
 pub fn Wash.is_on_last_heap(self) -> Bool { @earlier.size == heaps_per_wash - 1 }
 
 pub fn Wash.hunts(self) -> List<Hunt> { @earlier + [@hunt] }
+
+// One sock of each pair that has been found.
+pub fn Wash.pairs(self) -> List<Sock> {
+  @hunts().filter(hunt => hunt.is_solved).map(hunt => hunt.puppet())
+}
 
 pub fn Wash.time(self) -> Duration {
   var total = @hunt.time()
