@@ -2,13 +2,15 @@
 
 @palette { color: #cf3f2b; gray: warm }
 
-:root {
+:root,
+:root.light {
   --ink: #33283a;
   --soft-ink: #51586a;
   --paper: #fffdf7;
   --alarm: #d5152f;
   --glow: #ffc81f;
   --shade: rgb(51 40 58 / 0.16);
+  --background: var(--paper);
   --radius: 14px;
   --font-sans: ui-rounded, "Nunito", "Varela Round", "Trebuchet MS", system-ui, sans-serif;
   --font-heading: var(--font-sans);

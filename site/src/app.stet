@@ -1,10 +1,11 @@
 import ./game
 import ./play_screen { PlayScreen }
+import ./report_screen { ReportScreen }
 
 view Page() {
   <main>
     if game.wash is some(wash) {
-      <PlayScreen wash={wash}/>
+      if game.stage == :reporting { <ReportScreen wash={wash}/> } else { <PlayScreen wash={wash}/> }
     } else {
       <button class="primary" autofocus on.click={game.start()}>"Start the wash"</button>
     }

@@ -8,6 +8,9 @@ import ./wash { Wash }
 // The latest thing that happened in this heap.
 pub type News = dealt | picked_up | put_down | false_match(FalseMatch) | hinted(Feature) | found
 
+pub type Stage = playing | reporting
+
+pub var stage = Stage.playing
 pub var wash: Wash? = none
 pub var news = News.dealt
 
@@ -45,9 +48,12 @@ pub fn deal_next_heap() {
 // The time that it took to deal isn't the player's.
 fn begin(take dealt: Wash) {
   @wash = dealt
+  @stage = :playing
   @news = :dealt
   @clock_read_at = Clock.monotonic()
 }
+
+pub fn show_report() { @stage = :reporting }
 
 fn new_rng() -> Rng { random.new(Random.below(1 << 48)) }
 

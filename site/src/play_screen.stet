@@ -50,7 +50,9 @@ view NextStep(wash: Wash) {
       "Hint (+{words.seconds(hint_penalty)})"
     </button>
   } else if wash.is_on_last_heap() {
-    <button class="step primary" autofocus on.click={game.start()}>"Wash again"</button>
+    <button class="step primary" autofocus on.click={game.show_report()}>
+      "See what you skip"
+    </button>
   } else {
     <button class="step primary" autofocus on.click={game.deal_next_heap()}>"Next heap"</button>
   }

@@ -1,5 +1,5 @@
 // A player for the page tests, who knows only what the page shows.
-import test_tabs { BrowserTab, css, open_tab }
+import test_tabs { BrowserTab, css, open_tab, wait }
 import ./loads { Yarn }
 
 pub const parts: List<Text> = ["cuff", "heel", "toe", "pattern"]
@@ -64,4 +64,18 @@ pub fn yarns(tab: BrowserTab, selector: Str) -> List<Text> {
     fill = tab.attribute(css("{selector} .{part}"), "fill") else panic("there's no {part}")
     Yarn.all.first_where(yarn => yarn.color == fill)?.name else "?"
   })
+}
+
+// Plays from the first heap to the report, and takes this long over each. A heap's mistakes are
+// false matches, such as "cuff toe" for two socks that differ in those parts.
+pub fn finish_wash(tab: BrowserTab, each_takes: Duration, mistakes: [List<Text>] = []) {
+  for number in 0..5 {
+    wait(each_takes)
+    for mistake in mistakes.get(number) else [] {
+      fall_for(tab, mistake.words().list().map(word => "{word}"))
+    }
+
+    solve(tab)
+    tab.click(if number < 4 { "Next heap" } else { "See what you skip" })
+  }
 }

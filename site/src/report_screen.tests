@@ -1,0 +1,42 @@
+import test_tabs { css }
+import ./player { clock, finish_wash, near_twin_counts, start_wash }
+
+with test_tabs
+
+test "the report adds up a wash" {
+  tab = start_wash()
+  finish_wash(tab, 10s, mistakes: [["toe", "toe"], [], ["heel toe"], ["toe"], ["cuff", "heel"]])
+  expect tab.texts(css("h1")) == ["Your eye checks toes last"]
+  expect tab.texts(css(".summary")) == ["Five pairs in 1:08.0, with 6 false matches."]
+  expect tab.texts(css(".diagram .worst text")) == ["toe"]
+  expect tab.texts(css(".ranking strong")) == ["toes", "heels", "cuffs", "patterns"]
+  expect tab.texts(css(".ranking .count")) == ["4 skips", "2 skips", "1 skip", "0 skips"]
+  for row, percent in [100, 50, 25, 0] {
+    style = tab.attribute(css(".ranking li:nth-child({row + 1}) .bar"), "style") else ""
+    expect style.contains(" {percent}%")
+  }
+
+  expect tab.texts(css("tbody td")).chunks(7).map(row => row.join("|")) == [
+    "The blues|1|1|1|1|toes|16.0 s",
+    "The pinks|1|1|5|1|nothing|10.0 s",
+    "The greens|2|2|6|2|heels and toes|13.0 s",
+    "The yellows|2|4|8|2|toes|13.0 s",
+    "The lilacs|2|4|12|2|cuffs and heels|16.0 s",
+  ]
+}
+
+test "a wash with no false matches blames no feature" {
+  tab = start_wash()
+  finish_wash(tab, 1s)
+  expect tab.texts(css("h1")) == ["Nothing got past your eye"]
+  expect tab.count(css(".worst")) == 0
+  expect tab.texts(css(".ranking .count")) == ["0 skips", "0 skips", "0 skips", "0 skips"]
+}
+
+test "another wash starts afresh, but remembers what was skipped in the last heap" {
+  tab = start_wash()
+  finish_wash(tab, 1s, mistakes: [["toe"], [], [], [], ["heel"]])
+  tab.click("Wash again")
+  expect tab.is_visible("Heap 1 of 5 · 12 socks") and clock(tab) == "0.0 s"
+  expect near_twin_counts(tab) == [1, 2, 1, 1]
+}
