@@ -1,3 +1,4 @@
+import widgets/toasts
 import ./game
 import ./play_screen { PlayScreen }
 import ./report_screen { ReportScreen }
@@ -9,5 +10,6 @@ view Page() {
     } else {
       <button class="primary" autofocus on.click={game.start()}>"Start the wash"</button>
     }
+    <toasts.ToastList/>
   </main>
 }

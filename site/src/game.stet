@@ -1,8 +1,9 @@
 // The state of the page, and all that the player can do to it.
 import random { Rng }
+import storage
+import ./history { History }
 import ./hunt { FalseMatch }
 import ./sock { Feature }
-import ./tally { Tally }
 import ./wash { Wash }
 
 // The latest thing that happened in this heap.
@@ -13,6 +14,10 @@ pub type Stage = playing | reporting
 pub var stage = Stage.playing
 pub var wash: Wash? = none
 pub var news = News.dealt
+pub var is_new_best = false
+
+live saved = storage.slot("history", History {})
+pub live history = @saved.value
 
 var clock_read_at = Clock.monotonic()
 
@@ -36,7 +41,7 @@ fn read_clock() {
 
 pub fn start() {
   var rng = new_rng()
-  begin(Wash(@wash?.hunt.skips else Tally {}, heap_aspect(), edit rng))
+  begin(Wash(@history.last_heap_skips, heap_aspect(), edit rng))
 }
 
 pub fn deal_next_heap() {
@@ -75,6 +80,18 @@ pub fn tap(at: Int) {
     :false_match(pair) => :false_match(pair)
     :found => :found
   }
+
+  if @news is :false_match(_) | :found { remember() }
+}
+
+fn remember() {
+  current = @wash else return
+  (last_heap_skips, ms, skips) = (copy current.hunt.skips, current.time().ms(), current.skips())
+  is_finished = current.is_on_last_heap() and current.hunt.is_solved
+  @is_new_best = @saved.change(it => {
+    it.last_heap_skips = last_heap_skips
+    is_finished and it.add_wash(ms, skips)
+  })
 }
 
 pub fn take_hint() {

@@ -1,9 +1,12 @@
 // What the player learns at the end of a wash.
+import icons { Icon }
+import widgets/toasts
 import ./clothesline { Clothesline }
 import ./diagram { Diagram }
 import ./findings { checked_last, ranking, verdict }
 import ./game
 import ./heap_table { HeapTable }
+import ./history { History }
 import ./tally { Tally }
 import ./wash { Wash }
 import ./words
@@ -20,12 +23,15 @@ pub view ReportScreen(wash: Wash) {
         <p class="summary">
           "Five pairs in " <strong>{words.time(wash.time())}</strong> ", with "
           <strong>{wash.false_matches().with_noun("false match", "false matches")}</strong> "."
+          if game.is_new_best { " That's your best time yet!" }
           if wash.false_matches() == 0 { " Go faster, and see which detail slips first." }
         </p>
         <Ranking skips={@skips}/>
         <div class="row">
           <button class="primary" on.click={game.start()}>"Wash again"</button>
+          <button on.click={await share(wash)}><Icon name={icons.clipboard}/>"Copy result"</button>
         </div>
+        if game.history.washes > 1 { <AllTime history={game.history}/> }
       </div>
     </section>
     <section class="panel">
@@ -37,6 +43,31 @@ pub view ReportScreen(wash: Wash) {
       <HeapTable hunts={wash.hunts()}/>
     </section>
   </div>
+}
+
+fn share(wash: Wash) {
+  last = checked_last(wash.skips())
+  finding = if last.is_empty() { "skipped nothing" } else { "skipped {words.plurals(last)} most" }
+  text = "The Only Matching Socks: I found five pairs in {words.time(wash.time())}, and {finding}."
+  if await Clipboard.write(text) {
+    toasts.show("Copied. Go and find out what a friend skips.", kind: :success)
+  } else {
+    toasts.show("This browser wouldn't copy it.", kind: :error)
+  }
+}
+
+view AllTime(history: History) {
+  live last = checked_last(history.skips)
+
+  <p class="all-time muted">
+    "Over {history.washes} washes, "
+    if @last.is_empty() {
+      "you've skipped nothing."
+    } else {
+      "you've skipped {words.plurals(@last)} most."
+    }
+    if history.best_ms is some(ms) { " Your best time is {words.time(Duration.from_ms(ms))}." }
+  </p>
 }
 
 view Ranking(skips: Tally) {

@@ -40,3 +40,11 @@ test "another wash starts afresh, but remembers what was skipped in the last hea
   expect tab.is_visible("Heap 1 of 5 · 12 socks") and clock(tab) == "0.0 s"
   expect near_twin_counts(tab) == [1, 2, 1, 1]
 }
+
+test "the result can be copied" {
+  tab = start_wash()
+  finish_wash(tab, 2s, mistakes: [["cuff"]])
+  tab.click("Copy result")
+  expect tab.copied()
+    == "The Only Matching Socks: I found five pairs in 13.0 s, and skipped cuffs most."
+}

@@ -1,7 +1,9 @@
 // A number for each feature, such as how often it was skipped.
+import json { Json }
 import ./sock { Feature }
 
 pub data Tally { cuff: Int = 0, heel: Int = 0, toe: Int = 0, pattern: Int = 0 }
+pub Tally is Json
 
 pub fn Tally.by(count: fn(Feature) -> Int) -> Tally {
   Tally { cuff: count(:cuff), heel: count(:heel), toe: count(:toe), pattern: count(:pattern) }

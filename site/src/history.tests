@@ -1,0 +1,40 @@
+import test_tabs { css, open_tab }
+import ./player { fall_for, finish_wash, near_twin_counts, start_wash }
+
+test "the best time and the skips of earlier washes outlast a reload" with test_tabs {
+  set_time_limit(60s)
+  tab = start_wash()
+  finish_wash(tab, 2s, mistakes: [["cuff", "cuff"]])
+  expect tab.count(css(".all-time")) == 0 and not tab.has_text(css(".summary"), "best time")
+
+  tab.reload()
+  tab.click("Start the wash")
+  finish_wash(tab, 2s, mistakes: [["toe"]])
+  expect tab.texts(css("h1")) == ["Your eye checks toes last"]
+  expect tab.has_text(css(".summary"), "best time")
+  expect tab.texts(css(".all-time"))
+    == ["Over 2 washes, you've skipped cuffs most. Your best time is 13.0 s."]
+
+  tab.click("Wash again")
+  finish_wash(tab, 3s, mistakes: [["toe"]])
+  expect not tab.has_text(css(".summary"), "best time")
+  expect tab.texts(css(".all-time"))
+    == ["Over 3 washes, you've skipped cuffs and toes most. Your best time is 13.0 s."]
+}
+
+test "a false match shapes the next heap, even if the page is left first" with test_tabs {
+  tab = start_wash()
+  fall_for(tab, ["pattern"])
+  tab.reload()
+  tab.click("Start the wash")
+  expect near_twin_counts(tab) == [1, 1, 1, 2]
+}
+
+test "the game can be played with a damaged history, or with nowhere to save" with test_tabs {
+  tab = open_tab("/")
+  tab.store(:local, "history", "\{\"washes\": -1}")
+  tab.set_storage_full(true)
+  tab.click("Start the wash")
+  finish_wash(tab, 1s, mistakes: [["heel"]])
+  expect tab.texts(css("h1")) == ["Your eye checks heels last"]
+}
