@@ -45,6 +45,12 @@ button {
   font-weight: 700;
 }
 
+button.icon {
+  flex: none;
+  width: 2.75rem;
+  padding: 0;
+}
+
 button:hover:enabled {
   background: #fff3cf;
 }
@@ -61,6 +67,12 @@ button.primary {
 
 button.primary:hover:enabled {
   background: #b83220;
+}
+
+dialog {
+  border: 2px solid var(--ink);
+  color: var(--ink);
+  background: var(--paper);
 }
 
 @media (prefers-reduced-motion: reduce) {

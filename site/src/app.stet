@@ -1,10 +1,11 @@
 import widgets/toasts
+import ./commands
 import ./game
 import ./play_screen { PlayScreen }
 import ./report_screen { ReportScreen }
 
 view Page() {
-  <main>
+  <main on.keydown={commands.press(event)}>
     if game.wash is some(wash) {
       if game.stage == :reporting { <ReportScreen wash={wash}/> } else { <PlayScreen wash={wash}/> }
     } else {

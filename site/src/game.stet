@@ -9,7 +9,7 @@ import ./wash { Wash }
 // The latest thing that happened in this heap.
 pub type News = dealt | picked_up | put_down | false_match(FalseMatch) | hinted(Feature) | found
 
-pub type Stage = playing | reporting
+pub type Stage = playing | paused | reporting
 
 pub var stage = Stage.playing
 pub var wash: Wash? = none
@@ -21,7 +21,7 @@ pub live history = @saved.value
 
 var clock_read_at = Clock.monotonic()
 
-live is_searching = @wash is some(wash) and not wash.hunt.is_solved
+pub live is_searching = @stage == :playing and @wash is some(wash) and not wash.hunt.is_solved
 
 task run_clock {
   run while @is_searching
@@ -29,6 +29,13 @@ task run_clock {
   loop {
     await sleep(100ms)
     read_clock()
+  }
+}
+
+task pause_when_hidden {
+  loop {
+    await Window.wait_for(["visibilitychange"])
+    if not Window.is_visible() { pause() }
   }
 }
 
@@ -56,6 +63,16 @@ fn begin(take dealt: Wash) {
   @stage = :playing
   @news = :dealt
   @clock_read_at = Clock.monotonic()
+}
+
+pub fn pause() {
+  read_clock()
+  if @is_searching { @stage = :paused }
+}
+
+pub fn resume() {
+  read_clock()
+  @stage = :playing
 }
 
 pub fn show_report() { @stage = :reporting }
@@ -92,6 +109,10 @@ fn remember() {
     it.last_heap_skips = last_heap_skips
     is_finished and it.add_wash(ms, skips)
   })
+}
+
+pub fn put_down() {
+  if @wash?.hunt.held is some(at) { tap(at) }
 }
 
 pub fn take_hint() {

@@ -3,6 +3,7 @@
   inset: 0;
   width: 100%;
   height: 100%;
+  outline: none;
   touch-action: manipulation;
   user-select: none;
   -webkit-tap-highlight-color: transparent;

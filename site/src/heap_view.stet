@@ -1,5 +1,6 @@
 // The heap, in which each sock is a button.
 import ./game
+import ./geometry { Point }
 import ./hunt { FalseMatch, Hunt }
 import ./loads { Load }
 import ./outlines
@@ -7,6 +8,7 @@ import ./pile { Pile }
 import ./pose { Pose, Spot, toe_start }
 import ./puppet { Eye }
 import ./sock_view { Drawing, Ring, path_of }
+import ./steering { direction_of, next_place }
 
 const margin = 8
 
@@ -15,12 +17,26 @@ pub view HeapOfSocks(hunt: Hunt, pile: Pile, load: Load) {
   live width = @bounds.right - @bounds.left + 2 * margin
   live height = @bounds.bottom - @bounds.top + 2 * margin
   live false_match: FalseMatch? = if game.news is :false_match(pair) { pair } else { none }
+  var focused: Int? = none
+
+  // The arrows start from the sock that has the focus, or else from the middle of the heap.
+  fn steer(event: KeyEvent) {
+    direction = direction_of(event.key) else return
+    event.prevent_default()
+    places = List.filled_by(pile.layers.size, at => (Int(at), pile.layers[at].middle().center()))
+    from = if @focused is some(at) { places[at].1 } else { Point {} }
+    choices = places.filter(((at, _)) => hunt.is_candidate(at))
+    if next_place(choices, from, direction) is some(at) { Window.focus("sock-{at}") }
+  }
 
   <svg
     class="heap"
     viewBox="{@bounds.left - margin} {@bounds.top - margin} {@width} {@height}"
     role="group"
     aria-label="The heap"
+    tabindex="-1"
+    autofocus
+    on.keydown={steer(event)}
   >
     // The glow goes under the whole heap, so that it can't hide anything.
     for at, layer in pile.layers key at {
@@ -29,7 +45,7 @@ pub view HeapOfSocks(hunt: Hunt, pile: Pile, load: Load) {
       }
     }
     for at, sock in hunt.heap.socks key at {
-      is_out = if hunt.is_solved { not hunt.is_true_pair(at) } else { hunt.is_ruled_out(at) }
+      is_out = not hunt.is_candidate(at)
       <g
         id="sock-{at}"
         class="sock"
@@ -41,6 +57,7 @@ pub view HeapOfSocks(hunt: Hunt, pile: Pile, load: Load) {
         aria-pressed={hunt.held == at}
         aria-disabled={is_out or hunt.is_solved}
         style.animation-delay="{at * 8}ms"
+        on.focus={@focused = at}
         on.click={game.tap(at)}
         on.keydown.enter.prevent={if not event.repeat { game.tap(at) }}
         on.keydown.space.prevent={if not event.repeat { game.tap(at) }}

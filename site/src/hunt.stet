@@ -40,6 +40,11 @@ pub fn Hunt.is_ruled_out(self, at: Int) -> Bool {
   @hints.any(feature => @heap.socks[at].style(feature) != @puppet().style(feature))
 }
 
+// Whether a sock is still in the running. Once the pair is found, no other is.
+pub fn Hunt.is_candidate(self, at: Int) -> Bool {
+  if @is_solved { @is_true_pair(at) } else { not @is_ruled_out(at) }
+}
+
 pub fn Hunt.tap(edit self, at: Int) -> Outcome {
   require 0 <= at < @heap.socks.size
   claim identical(@heap, old @heap)
@@ -75,8 +80,6 @@ pub fn Hunt.tap(edit self, at: Int) -> Outcome {
   @false_matches += 1
   :false_match(FalseMatch { first, second: at, skipped })
 }
-
-pub fn Hunt.put_down(edit self) { @held = none }
 
 pub fn Hunt.has_hint(self) -> Bool { not @is_solved and @hints.size < hint_order.size }
 

@@ -4,6 +4,7 @@ import ./clothesline { Clothesline }
 import ./game
 import ./heap_view { HeapOfSocks }
 import ./hunt { hint_penalty }
+import ./pause_dialog { PauseDialog }
 import ./puppet { Puppet }
 import ./recipe { heaps_per_wash }
 import ./sock { Feature }
@@ -20,11 +21,29 @@ pub view PlayScreen(wash: Wash) {
       </hgroup>
       <div class="line"><Clothesline pairs={wash.pairs()}/></div>
       <p class="clock" role="timer" aria-label="Time">{words.time(wash.time())}</p>
+      <button
+        class="icon"
+        aria-label="Pause"
+        disabled={wash.hunt.is_solved}
+        on.click={game.pause()}
+      >
+        <Icon name={icons.pause}/>
+      </button>
     </header>
     <div class="basket">
-      <div class="sheet">
-        <HeapOfSocks key={wash.earlier.size} hunt={wash.hunt} pile={wash.pile} load={wash.load()}/>
-      </div>
+      // The socks are hidden while the clock is stopped.
+      if game.stage == :paused {
+        <PauseDialog/>
+      } else {
+        <div class="sheet">
+          <HeapOfSocks
+            key={wash.earlier.size}
+            hunt={wash.hunt}
+            pile={wash.pile}
+            load={wash.load()}
+          />
+        </div>
+      }
     </div>
     <aside>
       <Narrator wash={wash}/>

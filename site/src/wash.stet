@@ -72,8 +72,6 @@ pub fn Wash.with_next_heap(self, aspect: F64, edit rng: Rng) -> Wash? {
 
 pub fn Wash.tap(edit self, at: Int) -> Outcome { @hunt.tap(at) }
 
-pub fn Wash.put_down(edit self) { @hunt.put_down() }
-
 pub fn Wash.take_hint(edit self) -> Feature? { @hunt.take_hint() }
 
 pub fn Wash.spend(edit self, time: Duration) { @hunt.spend(time) }

@@ -1,0 +1,24 @@
+// The keyboard's shortcuts.
+import widgets/shortcuts
+import ./game
+
+pub type Command = put_down | hint | pause
+
+pub const all: List<shortcuts.Command<Command>> = [
+  shortcuts.Command { id: Command.put_down, label: "Put the sock down", keys: "escape" },
+  shortcuts.Command { id: Command.hint, label: "Ask for a hint", keys: "h" },
+  shortcuts.Command { id: Command.pause, label: "Pause", keys: "p" },
+]
+
+var listener = shortcuts.Listener()
+
+pub fn press(event: KeyEvent) {
+  // A key that's held down mustn't spend both hints.
+  if event.repeat or not game.is_searching { return }
+  command = @listener.press(event, all) else return
+  match command {
+    :put_down => game.put_down()
+    :hint => game.take_hint()
+    :pause => game.pause()
+  }
+}

@@ -1,0 +1,47 @@
+import test_tabs { BrowserTab, css }
+import ./player { clock, find_pair, sock, start_wash }
+
+with test_tabs
+
+fn focused_sock(tab: BrowserTab) -> Text? {
+  if tab.count(css(".sock:focus")) == 0 { none } else { tab.attribute(css(".sock:focus"), "id") }
+}
+
+test "a heap can be solved with the keys alone, and the focus goes on to the next" {
+  tab = start_wash()
+  (first, second) = find_pair(tab, [])
+  tab.press_in(sock(first), "enter")
+  tab.press_in(sock(second), "space")
+  expect tab.is_focused("Next heap")
+  tab.press("enter")
+  expect tab.is_visible("Heap 2 of 5 · 15 socks") and focused_sock(tab) is none
+
+  tab.press("right")
+  to_the_right = focused_sock(tab)
+  tab.press("left")
+  expect to_the_right is not none and focused_sock(tab) is not none
+  expect focused_sock(tab) != to_the_right
+}
+
+test "Escape puts a sock down" {
+  tab = start_wash()
+  tab.press_in(sock(2), "enter")
+  expect tab.count(css(".glow")) == 1
+  tab.press("escape")
+  tab.press("escape")
+  expect tab.count(css(".glow")) == 0
+}
+
+test "holding H down takes one hint, and the arrows then skip the faded socks" {
+  tab = start_wash()
+  tab.key_down("h")
+  tab.key_repeat("h")
+  tab.key_up("h")
+  expect clock(tab) == "10.0 s"
+  for key in ["right", "up", "left", "left", "down", "down", "right"] {
+    tab.press(key)
+    expect tab.count(css(".faded:focus")) == 0
+  }
+
+  expect focused_sock(tab) is not none
+}
