@@ -7,6 +7,7 @@
   --ink: #33283a;
   --soft-ink: #51586a;
   --paper: #fffdf7;
+  --linen: #f7eedd;
   --alarm: #d5152f;
   --glow: #ffc81f;
   --shade: rgb(51 40 58 / 0.16);
@@ -67,6 +68,45 @@ button.primary {
 
 button.primary:hover:enabled {
   background: #b83220;
+}
+
+.panel {
+  padding: clamp(1rem, 3.5vw, 2rem);
+  border: 2px solid var(--ink);
+  border-radius: 1.75rem;
+  background: var(--paper);
+  box-shadow: 0 5px 0 var(--shade);
+}
+
+/* A speech bubble points down at the puppet, or across at it in a tall window. */
+.bubble {
+  position: relative;
+  padding: 0.8em 1em;
+  border: 2px solid var(--ink);
+  border-radius: 1.1em;
+  background: var(--paper);
+  line-height: 1.3;
+}
+
+.bubble::after {
+  content: "";
+  position: absolute;
+  top: 100%;
+  left: 72%;
+  width: 16px;
+  height: 16px;
+  border: solid var(--ink);
+  border-width: 0 2px 2px 0;
+  background: inherit;
+  transform: translate(-50%, -7px) rotate(45deg);
+}
+
+@media (orientation: portrait) {
+  .bubble::after {
+    top: 60%;
+    left: 0;
+    transform: translate(-9px, -50%) rotate(135deg);
+  }
 }
 
 dialog {

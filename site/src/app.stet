@@ -3,13 +3,14 @@ import ./commands
 import ./game
 import ./play_screen { PlayScreen }
 import ./report_screen { ReportScreen }
+import ./welcome_screen { WelcomeScreen }
 
 view Page() {
   <main on.keydown={commands.press(event)}>
     if game.wash is some(wash) {
       if game.stage == :reporting { <ReportScreen wash={wash}/> } else { <PlayScreen wash={wash}/> }
     } else {
-      <button class="primary" autofocus on.click={game.start()}>"Start the wash"</button>
+      <WelcomeScreen/>
     }
     <toasts.ToastList/>
   </main>

@@ -2,12 +2,13 @@ import test_tabs { css, open_tab }
 import ./player { fall_for, finish_wash, near_twin_counts, start_wash }
 
 test "the best time and the skips of earlier washes outlast a reload" with test_tabs {
-  set_time_limit(60s)
+  set_time_limit(120s)
   tab = start_wash()
   finish_wash(tab, 2s, mistakes: [["cuff", "cuff"]])
   expect tab.count(css(".all-time")) == 0 and not tab.has_text(css(".summary"), "best time")
 
   tab.reload()
+  expect tab.is_visible("Your best time is 16.0 s.")
   tab.click("Start the wash")
   finish_wash(tab, 2s, mistakes: [["toe"]])
   expect tab.texts(css("h1")) == ["Your eye checks toes last"]

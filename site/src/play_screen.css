@@ -64,7 +64,7 @@ hgroup p {
   height: 100%;
   border: 2px solid var(--ink);
   border-radius: clamp(16px, 4.4vmin, 38px);
-  background: #f7eedd;
+  background: var(--linen);
   box-shadow: inset 0 4px 18px rgb(120 80 30 / 0.25);
 }
 
@@ -81,33 +81,14 @@ aside {
 
 .bubble {
   grid-area: bubble;
-  position: relative;
   align-self: end;
   margin: 0 0 1.1rem;
-  padding: 0.8em 1em;
-  border: 2px solid var(--ink);
-  border-radius: 1.1em;
-  background: var(--paper);
   font-size: clamp(0.8rem, 2.3vh, 1.1rem);
-  line-height: 1.3;
 }
 
 .bubble strong {
   display: block;
   font-size: 1.12em;
-}
-
-.bubble::after {
-  content: "";
-  position: absolute;
-  top: 100%;
-  left: 72%;
-  width: 16px;
-  height: 16px;
-  border: solid var(--ink);
-  border-width: 0 2px 2px 0;
-  background: inherit;
-  transform: translate(-50%, -7px) rotate(45deg);
 }
 
 .portrait {
@@ -155,12 +136,6 @@ aside {
     margin: 0;
     padding: 0.3em 0.8em;
     font-size: clamp(0.78rem, 3.7vw, 1.15rem);
-  }
-
-  .bubble::after {
-    top: 60%;
-    left: 0;
-    transform: translate(-9px, -50%) rotate(135deg);
   }
 }
 

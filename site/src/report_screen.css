@@ -12,14 +12,6 @@
   margin-inline: auto;
 }
 
-.panel {
-  padding: clamp(1rem, 3.5vw, 2rem);
-  border: 2px solid var(--ink);
-  border-radius: 1.75rem;
-  background: var(--paper);
-  box-shadow: 0 5px 0 var(--shade);
-}
-
 .findings {
   display: grid;
   grid-template-columns: 2fr 3fr;

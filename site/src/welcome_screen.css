@@ -1,0 +1,113 @@
+.welcome {
+  display: grid;
+  grid-template:
+    "title title" auto
+    "host panel" auto
+    / 2fr 3fr;
+  align-content: center;
+  gap: clamp(0.75rem, 4vh, 2rem) 2.5rem;
+  max-width: 64rem;
+  min-height: 100dvh;
+  margin-inline: auto;
+  padding: 1rem;
+}
+
+h1 {
+  grid-area: title;
+  margin: 0;
+  font-size: clamp(2rem, 6vw, 4rem);
+  line-height: 1.05;
+  text-align: center;
+}
+
+h1 span {
+  color: #c23823;
+  white-space: nowrap;
+}
+
+.host {
+  grid-area: host;
+  display: grid;
+  align-content: space-between;
+}
+
+.bubble {
+  margin-bottom: 1.5rem;
+  font-size: 1.1rem;
+}
+
+.portrait {
+  height: 20rem;
+}
+
+.panel {
+  grid-area: panel;
+  display: grid;
+  align-content: center;
+  justify-items: center;
+  gap: 1.25rem;
+  text-align: center;
+}
+
+.panel > p {
+  margin: 0;
+  font-size: 1.05rem;
+}
+
+.examples {
+  display: grid;
+  grid-template-columns: 1fr 1fr;
+  gap: clamp(0.6rem, 2vw, 1.25rem);
+  width: 100%;
+}
+
+figure {
+  margin: 0;
+}
+
+figure svg {
+  width: 100%;
+  border-radius: 1rem;
+  background: var(--linen);
+}
+
+figcaption strong {
+  display: block;
+  color: var(--ink);
+  font-size: 1.05rem;
+}
+
+button {
+  min-height: 3.5rem;
+  padding-inline: 2.2rem;
+  font-size: 1.25rem;
+}
+
+@media (orientation: portrait) {
+  .welcome {
+    grid-template: "title" auto "host" auto "panel" auto / minmax(0, 1fr);
+    gap: 1rem;
+    max-width: 40rem;
+    padding-inline: 0.75rem;
+  }
+
+  .host {
+    grid-template-columns: 7rem 1fr;
+    align-items: center;
+    gap: 0.6rem;
+  }
+
+  .bubble {
+    order: 1;
+    margin: 0;
+    font-size: 0.95rem;
+  }
+
+  .portrait {
+    height: 8rem;
+  }
+
+  .panel {
+    gap: 0.8rem;
+  }
+}
