@@ -1,7 +1,7 @@
 import test_tabs { css, wait }
 import ./player {
-  clock, fall_for, find_pair, near_twin_counts, pairs_differing_in, read_heap, sock, solve,
-  start_wash, tap,
+  ask_for_hint, clock, fall_for, find_pair, near_twin_counts, pairs_differing_in, read_heap, sock,
+  solve, start_wash, tap,
 }
 
 with test_tabs
@@ -70,10 +70,38 @@ test "the clock stops between heaps, and taps do nothing then" {
 
 test "a hint costs ten seconds, and fades two thirds of the socks but not the pair" {
   tab = start_wash()
-  tab.click("Hint (+10 s)")
-  expect clock(tab) == "10.0 s" and tab.count(css(".faded")) == 8
-  tab.click("Hint (+10 s)")
-  expect clock(tab) == "20.0 s" and tab.is_disabled("Hint (+10 s)")
+  ask_for_hint(tab)
+  expect clock(tab) == "11.0 s" and tab.count(css(".faded")) == 8
+  ask_for_hint(tab)
+  expect clock(tab) == "22.0 s" and tab.is_disabled("Hint (+10 s)")
   (first, second) = find_pair(tab, [])
   expect [first, second].all(at => tab.attribute(sock(at), "aria-disabled") == "false")
+}
+
+test "a press that comes right after Next heap or a hint doesn't buy a hint" {
+  tab = start_wash()
+  solve(tab)
+  tab.click("Next heap")
+  tab.click("Hint (+10 s)")
+  expect clock(tab) == "0.0 s"
+  ask_for_hint(tab)
+  tab.click("Hint (+10 s)")
+  expect clock(tab) == "11.0 s"
+}
+
+test "a double click on the last button doesn't throw the report away" {
+  tab = start_wash()
+  for _ in 0..5 {
+    solve(tab)
+    tab.click(css(".step"))
+  }
+
+  tab.click("Wash again")
+  expect tab.is_visible("Nothing got past your eye")
+}
+
+test "a double click on a sock counts as one tap" {
+  tab = start_wash()
+  tab.double_click(css("#sock-11 .toe"))
+  expect tab.attribute(sock(11), "aria-pressed") == "true"
 }

@@ -1,4 +1,4 @@
-import test_tabs { BrowserTab, css }
+import test_tabs { BrowserTab, css, wait }
 import ./player { clock, find_pair, sock, start_wash }
 
 with test_tabs
@@ -34,10 +34,12 @@ test "Escape puts a sock down" {
 
 test "holding H down takes one hint, and the arrows then skip the faded socks" {
   tab = start_wash()
+  wait(1s)
   tab.key_down("h")
+  wait(1s)
   tab.key_repeat("h")
   tab.key_up("h")
-  expect clock(tab) == "10.0 s"
+  expect clock(tab) == "12.0 s"
   for key in ["right", "up", "left", "left", "down", "down", "right"] {
     tab.press(key)
     expect tab.count(css(".faded:focus")) == 0

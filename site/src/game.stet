@@ -46,7 +46,16 @@ fn read_clock() {
   @clock_read_at = now
 }
 
+// One button often takes the place of another, as Hint does of Next heap. While this is running,
+// the costly ones ignore a press, which is likely to be the second half of a double click.
+action settle() {
+  restart if running
+
+  await sleep(500ms)
+}
+
 pub fn start() {
+  if @stage == :reporting and settle.running { return }
   var rng = new_rng()
   begin(Wash(@history.last_heap_skips, heap_aspect(), edit rng))
 }
@@ -63,6 +72,7 @@ fn begin(take dealt: Wash) {
   @stage = :playing
   @news = :dealt
   @clock_read_at = Clock.monotonic()
+  settle()
 }
 
 pub fn pause() {
@@ -75,7 +85,10 @@ pub fn resume() {
   @stage = :playing
 }
 
-pub fn show_report() { @stage = :reporting }
+pub fn show_report() {
+  @stage = :reporting
+  settle()
+}
 
 fn new_rng() -> Rng { random.new(Random.below(1 << 48)) }
 
@@ -116,6 +129,9 @@ pub fn put_down() {
 }
 
 pub fn take_hint() {
+  if settle.running { return }
   edit current = @wash else return
-  if current.take_hint() is some(feature) { @news = :hinted(feature) }
+  feature = current.take_hint() else return
+  @news = :hinted(feature)
+  settle()
 }

@@ -18,6 +18,13 @@ pub view HeapOfSocks(hunt: Hunt, pile: Pile, load: Load) {
   live height = @bounds.bottom - @bounds.top + 2 * margin
   live false_match: FalseMatch? = if game.news is :false_match(pair) { pair } else { none }
   var focused: Int? = none
+  var clicked: Int? = none
+
+  // A double click would otherwise undo itself, or sweep away the rings of a false match.
+  fn click(at: Int, event: PointerEvent) {
+    if event.click_count < 2 or @clicked != at { game.tap(at) }
+    @clicked = at
+  }
 
   // The arrows start from the sock that has the focus, or else from the middle of the heap.
   fn steer(event: KeyEvent) {
@@ -58,7 +65,7 @@ pub view HeapOfSocks(hunt: Hunt, pile: Pile, load: Load) {
         aria-disabled={is_out or hunt.is_solved}
         style.animation-delay="{at * 8}ms"
         on.focus={@focused = at}
-        on.click={game.tap(at)}
+        on.click={click(at, event)}
         on.keydown.enter.prevent={if not event.repeat { game.tap(at) }}
         on.keydown.space.prevent={if not event.repeat { game.tap(at) }}
       >

@@ -78,4 +78,12 @@ pub fn finish_wash(tab: BrowserTab, each_takes: Duration, mistakes: [List<Text>]
     solve(tab)
     tab.click(if number < 4 { "Next heap" } else { "See what you skip" })
   }
+
+  wait(1s)
+}
+
+// This takes a second.
+pub fn ask_for_hint(tab: BrowserTab) {
+  wait(1s)
+  tab.click("Hint (+10 s)")
 }

@@ -1,5 +1,5 @@
 import test_tabs { BrowserTab, css }
-import ./player { fall_for, find_pair, read_heap, solve, start_wash, tap, yarns }
+import ./player { ask_for_hint, fall_for, find_pair, read_heap, solve, start_wash, tap, yarns }
 
 with test_tabs
 
@@ -32,10 +32,10 @@ test "the puppet gives nothing away until a hint, and is shown whole once it's f
   tab = start_wash()
   pair = read_heap(tab)[find_pair(tab, []).0]
   expect portrait(tab) == ["?", "?", "?"] and not has_pattern(tab)
-  tab.click("Hint (+10 s)")
+  ask_for_hint(tab)
   expect player.speech(tab) == "I have {pair[3]}!"
   expect portrait(tab) == ["?", "?", "?"] and has_pattern(tab)
-  tab.click("Hint (+10 s)")
+  ask_for_hint(tab)
   expect player.speech(tab) == "My cuff is {pair[0]}!"
   expect portrait(tab) == [pair[0], "?", "?"] and tab.count(css(".sock .eye")) == 0
   solve(tab)
