@@ -2,12 +2,9 @@
 import random { Rng }
 import storage
 import ./history { History }
-import ./hunt { FalseMatch }
-import ./sock { Feature }
+import ./news { News }
+import ./sound
 import ./wash { Wash }
-
-// The latest thing that happened in this heap.
-pub type News = dealt | picked_up | put_down | false_match(FalseMatch) | hinted(Feature) | found
 
 pub type Stage = playing | paused | reporting
 
@@ -21,7 +18,7 @@ pub live history = @saved.value
 
 var clock_read_at = Clock.monotonic()
 
-pub live is_searching = @stage == :playing and @wash is some(wash) and not wash.hunt.is_solved
+live is_searching = @stage == :playing and @wash is some(wash) and not wash.hunt.is_solved
 
 task run_clock {
   run while @is_searching
@@ -103,15 +100,20 @@ fn heap_aspect() -> F64 {
 pub fn tap(at: Int) {
   read_clock()
   edit current = @wash else return
-  @news = match current.tap(at) {
+  match current.tap(at) {
     :ignored => return
-    :put_down => :put_down
-    :picked_up => :picked_up
-    :false_match(pair) => :false_match(pair)
-    :found => :found
+    :put_down => announce(:put_down)
+    :picked_up => announce(:picked_up)
+    :false_match(pair) => announce(:false_match(pair))
+    :found => announce(:found)
   }
 
   if @news is :false_match(_) | :found { remember() }
+}
+
+fn announce(latest: News) {
+  @news = latest
+  sound.play(latest)
 }
 
 fn remember() {
@@ -132,6 +134,6 @@ pub fn take_hint() {
   if settle.running { return }
   edit current = @wash else return
   feature = current.take_hint() else return
-  @news = :hinted(feature)
+  announce(:hinted(feature))
   settle()
 }

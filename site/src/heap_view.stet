@@ -21,8 +21,8 @@ pub view HeapOfSocks(hunt: Hunt, pile: Pile, load: Load) {
   var clicked: Int? = none
 
   // A double click would otherwise undo itself, or sweep away the rings of a false match.
-  fn click(at: Int, event: PointerEvent) {
-    if event.click_count < 2 or @clicked != at { game.tap(at) }
+  fn click(at: Int, click_count: Int) {
+    if click_count < 2 or @clicked != at { game.tap(at) }
     @clicked = at
   }
 
@@ -65,7 +65,7 @@ pub view HeapOfSocks(hunt: Hunt, pile: Pile, load: Load) {
         aria-disabled={is_out or hunt.is_solved}
         style.animation-delay="{at * 8}ms"
         on.focus={@focused = at}
-        on.click={click(at, event)}
+        on.click={click(at, event.click_count)}
         on.keydown.enter.prevent={if not event.repeat { game.tap(at) }}
         on.keydown.space.prevent={if not event.repeat { game.tap(at) }}
       >

@@ -34,6 +34,7 @@ test "a false match shapes the next heap, even if the page is left first" with t
 test "the game can be played with a damaged history, or with nowhere to save" with test_tabs {
   tab = open_tab("/")
   tab.store(:local, "history", "\{\"washes\": -1}")
+  tab.store(:local, "muted", "true")
   tab.set_storage_full(true)
   tab.click("Start the wash")
   finish_wash(tab, 1s, mistakes: [["heel"]])

@@ -8,6 +8,7 @@ import ./pause_dialog { PauseDialog }
 import ./puppet { Puppet }
 import ./recipe { heaps_per_wash }
 import ./sock { Feature }
+import ./sound
 import ./speech { speech }
 import ./wash { Wash }
 import ./words
@@ -21,6 +22,9 @@ pub view PlayScreen(wash: Wash) {
       </hgroup>
       <div class="line"><Clothesline pairs={wash.pairs()}/></div>
       <p class="clock" role="timer" aria-label="Time">{words.time(wash.time())}</p>
+      <button class="icon" aria-label="Sound" aria-pressed={sound.is_on} on.click={sound.toggle()}>
+        <Icon name={if sound.is_on { icons.volume_2 } else { icons.volume_x }}/>
+      </button>
       <button
         class="icon"
         aria-label="Pause"

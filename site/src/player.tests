@@ -4,8 +4,10 @@ import ./loads { Yarn }
 
 pub const parts: List<Text> = ["cuff", "heel", "toe", "pattern"]
 
+// The sound is off, since the simulated browser has none.
 pub fn start_wash() -> BrowserTab {
   tab = open_tab("/")
+  tab.store(:local, "muted", "true")
   tab.click("Start the wash")
   tab
 }

@@ -1,6 +1,6 @@
 // What the puppet says.
-import ./game { News }
 import ./hunt { FalseMatch, false_match_penalty }
+import ./news { News }
 import ./puppet { Mood }
 import ./sock { Feature }
 import ./wash { Wash }
