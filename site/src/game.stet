@@ -94,7 +94,7 @@ fn new_rng() -> Rng { random.new(Random.below(1 << 48)) }
 fn heap_aspect() -> F64 {
   (width, height) = Window.size()
   shape = F64(width) / F64(max(height, 1))
-  (if width > height { shape * 0.86 } else { shape * 1.42 }).clamp(0.5, 2.2)
+  (if width > height { shape * 0.92 } else { shape * 1.42 }).clamp(0.5, 2.2)
 }
 
 pub fn tap(at: Int) {

@@ -25,7 +25,7 @@ hgroup {
 h1 {
   margin: 0;
   font-size: clamp(1.1rem, 3.6vmin, 1.8rem);
-  line-height: 1.1;
+  line-height: 1.2;
 }
 
 hgroup p {
@@ -41,7 +41,7 @@ hgroup p {
 
 .clock {
   flex: none;
-  width: 3.8em;
+  min-width: 3.8em;
   margin: 0;
   font-size: clamp(1.2rem, 4.2vmin, 2.1rem);
   font-variant-numeric: tabular-nums;
@@ -72,7 +72,7 @@ aside {
   grid-area: aside;
   display: grid;
   grid-template:
-    "bubble" minmax(0, 1fr)
+    "bubble" minmax(8.5rem, 1fr)
     "puppet" minmax(0, 1fr)
     "step" auto
     / minmax(0, 1fr);
@@ -142,5 +142,16 @@ aside {
 @media (max-width: 34rem) {
   .line {
     display: none;
+  }
+
+  hgroup {
+    flex: 1;
+    min-width: 0;
+  }
+
+  hgroup > * {
+    overflow: hidden;
+    text-overflow: ellipsis;
+    white-space: nowrap;
   }
 }

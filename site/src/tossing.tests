@@ -1,21 +1,6 @@
 import ./outlines
+import ./polygons { do_overlap }
 import ./sock { Feature }
-
-// Counts how many of the polygon's sides a ray from the point crosses. This knows nothing of discs.
-fn is_inside(point: Point, polygon: [Point]) -> Bool {
-  var crossings = 0
-  for i, a in polygon {
-    b = polygon[(i + 1) % polygon.size]
-    if (a.y > point.y) == (b.y > point.y) { continue }
-    if point.x < a.x + (b.x - a.x) * (point.y - a.y) / (b.y - a.y) { crossings += 1 }
-  }
-
-  crossings % 2 == 1
-}
-
-fn do_overlap(a: [Point], b: [Point]) -> Bool {
-  a.any(point => is_inside(point, b)) or b.any(point => is_inside(point, a))
-}
 
 test "socks overlap, but no sock's outline is over a feature" {
   aspect = each(0.6, 1.6)

@@ -111,3 +111,14 @@ button {
     gap: 0.8rem;
   }
 }
+
+/* On a phone that's held sideways, the way in comes before the examples. */
+@media (max-height: 30rem) {
+  button {
+    order: -1;
+  }
+
+  .portrait {
+    height: 12rem;
+  }
+}

@@ -1,0 +1,45 @@
+import test_tabs { BoundingBox, css, open_blank_tab, wait }
+import ./player { fall_for, find_pair, parts, start_wash }
+
+with test_tabs
+
+fn holds(outer: BoundingBox, inner: BoundingBox) -> Bool {
+  outer.x <= inner.x
+    and inner.x + inner.width <= outer.x + outer.width
+    and outer.y <= inner.y
+    and inner.y + inner.height <= outer.y + outer.height
+}
+
+test "a finger can play, everything fits the window, and the heap stays put" {
+  set_time_limit(120s)
+  (width, height) = each((320, 568), (390, 720), (740, 340), (1280, 800))
+  tab = open_blank_tab()
+  tab.add_touch_screen()
+  tab.resize(width, height)
+  tab.visit("/")
+  expect not tab.overflows_horizontally(css("html"))
+  tab.click("Start the wash")
+  heap = tab.bounding_box(css(".heap"))
+
+  // This earns the puppet's longest speech.
+  fall_for(tab, parts)
+  wait(1s)
+  (first, second) = find_pair(tab, [])
+  tab.tap(css("#sock-{first} .toe"))
+  tab.tap(css("#sock-{second} .toe"))
+  expect tab.is_visible("Next heap") and tab.bounding_box(css(".heap")) == heap
+
+  window = BoundingBox { x: 0.0, y: 0.0, width: F64(width), height: F64(height) }
+  boxes = tab.bounding_boxes(css("hgroup, .clock, .icon, .basket, .bubble, .step"))
+  for i, box in boxes {
+    expect holds(window, box) and not boxes[..i].any(other => other.overlaps(box))
+  }
+
+  bubble = tab.bounding_box(css(".bubble"))
+  expect tab.bounding_boxes(css(".bubble > *")).all(words => holds(bubble, words))
+}
+
+test "random clicks, keys and reloads break nothing" {
+  set_time_limit(120s)
+  start_wash().run_random_steps(60)
+}
