@@ -52,6 +52,12 @@ button.icon {
   padding: 0;
 }
 
+.toast button {
+  min-height: 0;
+  border: none;
+  box-shadow: none;
+}
+
 button:hover:enabled {
   background: #fff3cf;
 }

@@ -79,6 +79,10 @@ aside {
   min-height: 0;
 }
 
+.so-far {
+  display: none;
+}
+
 .bubble {
   grid-area: bubble;
   align-self: end;
@@ -100,6 +104,32 @@ aside {
 .step {
   grid-area: step;
   position: relative;
+}
+
+/* The running count is shown only where there's room to spare. */
+@media (orientation: landscape) and (min-height: 42rem) and (min-width: 66rem) {
+  aside {
+    grid-template:
+      "so-far" auto
+      "bubble" minmax(12rem, 1fr)
+      "puppet" minmax(0, 18rem)
+      "step" auto
+      / minmax(0, 1fr);
+  }
+
+  .so-far {
+    grid-area: so-far;
+    display: block;
+    padding: 0.7rem 1rem;
+    border-radius: 1.1rem;
+    background: rgb(255 255 255 / 0.6);
+    font-size: 0.8rem;
+  }
+
+  h2 {
+    margin: 0 0 0.5rem;
+    font-size: 0.85rem;
+  }
 }
 
 @media (orientation: portrait) {

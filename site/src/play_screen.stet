@@ -6,6 +6,7 @@ import ./heap_view { HeapOfSocks }
 import ./hunt { hint_penalty }
 import ./pause_dialog { PauseDialog }
 import ./puppet { Puppet }
+import ./ranking_view { Ranking }
 import ./recipe { heaps_per_wash }
 import ./sock { Feature }
 import ./sound
@@ -50,6 +51,10 @@ pub view PlayScreen(wash: Wash) {
       }
     </div>
     <aside>
+      <section class="so-far">
+        <h2>"What your eye has skipped"</h2>
+        <Ranking skips={wash.skips()}/>
+      </section>
       <Narrator wash={wash}/>
       <NextStep wash={wash}/>
     </aside>

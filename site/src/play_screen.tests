@@ -1,5 +1,5 @@
 import test_tabs { BoundingBox, css, open_blank_tab, wait }
-import ./player { fall_for, find_pair, parts, start_wash }
+import ./player { fall_for, find_pair, parts, solve, start_wash }
 
 with test_tabs
 
@@ -12,7 +12,7 @@ fn holds(outer: BoundingBox, inner: BoundingBox) -> Bool {
 
 test "a finger can play, everything fits the window, and the heap stays put" {
   set_time_limit(120s)
-  (width, height) = each((320, 568), (390, 720), (740, 340), (1280, 800))
+  (width, height) = each((320, 568), (390, 720), (740, 340), (1100, 680))
   tab = open_blank_tab()
   tab.add_touch_screen()
   tab.resize(width, height)
@@ -30,13 +30,24 @@ test "a finger can play, everything fits the window, and the heap stays put" {
   expect tab.is_visible("Next heap") and tab.bounding_box(css(".heap")) == heap
 
   window = BoundingBox { x: 0.0, y: 0.0, width: F64(width), height: F64(height) }
-  boxes = tab.bounding_boxes(css("hgroup, .clock, .icon, .basket, .bubble, .step"))
+  boxes = tab.bounding_boxes(css("hgroup, .clock, .icon, .basket, .so-far, .bubble, .step"))
   for i, box in boxes {
     expect holds(window, box) and not boxes[..i].any(other => other.overlaps(box))
   }
 
   bubble = tab.bounding_box(css(".bubble"))
   expect tab.bounding_boxes(css(".bubble > *")).all(words => holds(bubble, words))
+}
+
+test "a wide window keeps count of the skips of the whole wash" {
+  tab = start_wash()
+  tab.resize(1280, 800)
+  fall_for(tab, ["toe"])
+  solve(tab)
+  tab.click("Next heap")
+  fall_for(tab, ["heel", "toe"])
+  expect tab.texts(css(".so-far strong")) == ["toes", "heels", "cuffs", "patterns"]
+  expect tab.texts(css(".so-far .count")) == ["2 skips", "1 skip", "0 skips", "0 skips"]
 }
 
 test "random clicks, keys and reloads break nothing" {

@@ -3,11 +3,11 @@ import icons { Icon }
 import widgets/toasts
 import ./clothesline { Clothesline }
 import ./diagram { Diagram }
-import ./findings { checked_last, ranking, verdict }
+import ./findings { checked_last, verdict }
 import ./game
 import ./heap_table { HeapTable }
 import ./history { History }
-import ./tally { Tally }
+import ./ranking_view { Ranking }
 import ./wash { Wash }
 import ./words
 
@@ -68,19 +68,4 @@ view AllTime(history: History) {
     }
     if history.best_ms is some(ms) { " Your best time is {words.time(Duration.from_ms(ms))}." }
   </p>
-}
-
-view Ranking(skips: Tally) {
-  live most = max(skips.at(skips.highest()), 1)
-
-  <ol class="ranking" aria-label="Features, from the most skipped to the least">
-    for feature in ranking(skips) {
-      times = skips.at(feature)
-      <li class.worst={checked_last(skips).has(feature)}>
-        <strong>"{feature.name}s"</strong>
-        <span class="track"><span class="bar" style.width="{100 * times / @most}%"></span></span>
-        <span class="count">{times.with_noun("skip", "skips")}</span>
-      </li>
-    }
-  </ol>
 }
