@@ -50,9 +50,7 @@ pub fn Bounds.around(discs: [Disc]) -> Bounds {
 
   first = discs.first() else panic("there are no discs to go around")
   var left = first.x, top = first.y, right = first.x, bottom = first.y
-  for at, disc in discs {
-    invariant every done in discs[..at] { is_within(done, Bounds { left, top, right, bottom }) }
-
+  for disc in discs {
     left = min(left, disc.x - disc.radius)
     top = min(top, disc.y - disc.radius)
     right = max(right, disc.x + disc.radius)

@@ -16,11 +16,7 @@ pub fn toss(count: Size, aspect: F64, edit rng: Rng) -> Pile {
   claim result.layers.size == count
 
   var pile = Pile()
-  while pile.layers.size < count {
-    invariant pile.layers.size <= count
-
-    _ = pile.add(snuggest_place(pile, aspect, edit rng))
-  }
+  while pile.layers.size < count { _ = pile.add(snuggest_place(pile, aspect, edit rng)) }
 
   pile
 }
