@@ -25,6 +25,16 @@ test "the report adds up a wash" {
   ]
 }
 
+test "the table keeps cuffs and patterns apart, and the ring is where its label points" {
+  tab = start_wash()
+  finish_wash(tab, 1s, mistakes: [["pattern"]])
+  expect tab.texts(css("tbody tr:nth-child(2) td"))[1..5] == ["1", "1", "1", "5"]
+  for (end, center) in [("x2", "cx"), ("y2", "cy")] {
+    expect tab.attribute(css(".worst line"), end)?.to_float()
+      == tab.attribute(css(".ring circle:first-child"), center)?.to_float()
+  }
+}
+
 test "a wash with no false matches blames no feature" {
   tab = start_wash()
   finish_wash(tab, 1s)

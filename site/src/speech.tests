@@ -41,3 +41,19 @@ test "the puppet gives nothing away until a hint, and is shown whole once it's f
   solve(tab)
   expect portrait(tab) == pair[..3] and tab.count(css(".sock .eye")) == 4
 }
+
+// Two drawings of one pattern have the same number of corners, however they're bent.
+fn corners(tab: BrowserTab, selector: Str) -> Int {
+  path = tab.attribute(css(selector), "d") else panic("nothing is drawn")
+  path.bytes.count(letter => letter == 'L')
+}
+
+test "the puppet that's found wears its twin's pattern" {
+  tab = start_wash()
+  for _ in 0..4 {
+    (twin, _) = find_pair(tab, [])
+    solve(tab)
+    expect corners(tab, "#puppet-fabric path") == corners(tab, "#sock-{twin} .pattern")
+    tab.click("Next heap")
+  }
+}

@@ -33,3 +33,11 @@ test "an arrow prefers a place that's straight ahead, and stops at the edge" {
   expect next_place(places, Point {}, Point { y: 1.0 }) == 7
   expect next_place(places, Point {}, Point { x: -1.0 }) is none
 }
+
+test "each arrow goes its own way" {
+  around = [Point { y: -9.0 }, Point { x: 9.0 }, Point { y: 9.0 }, Point { x: -9.0 }]
+  places = List.filled_by(4, at => (Int(at), around[at]))
+  for at, key in ["ArrowUp", "ArrowRight", "ArrowDown", "ArrowLeft"] {
+    expect next_place(places, Point {}, direction_of(key) else panic("not an arrow")) == at
+  }
+}
