@@ -1,6 +1,6 @@
 // These read the shapes that the page draws, and not what the rules say of them.
 import test_tabs { BrowserTab, css, wait }
-import ./player { fall_for, find_pair, read_heap, solve, start_wash, yarns }
+import ./player { fall_for, find_pair, read_heap, sock, solve, start_wash, yarns }
 import ./polygons { do_overlap }
 
 with test_tabs
@@ -68,4 +68,27 @@ test "in a real browser, the rings of a false match are around the parts that di
   }
 
   expect tab.count(css(".ring")) == 2
+}
+
+// If the focus ring counted as part of its sock, a pointer on it would bring the thinner ring of a
+// hover, and so be off the sock again, for ever. The test would fail as never becoming idle.
+test "in a real browser, a pointer that rests on a sock's focus ring doesn't make it flicker" {
+  tab = start_wash()
+  wait(1s)
+  tab.press_in(sock(11), "shift")
+  expect tab.bounding_boxes(css("#sock-11:focus-visible")).size == 1
+
+  // The ring reaches 3 beyond the outline, and a hover's reaches 2.
+  outline = polygons(tab, 11, "wool")[0]
+  (one_side, other_side) = (outline[1], outline[outline.size - 2])
+  outward = (one_side - other_side) * (2.5 / (one_side - other_side).length())
+  var hovers = 0
+  for point in [one_side + outward, other_side - outward] {
+    tab.point_at(css(".heap"), point.x, point.y)
+    wait(100ms)
+    hovers += tab.count(css("#sock-11:hover"))
+  }
+
+  // The sock's shadow is part of it, and may lie under one of the two points.
+  expect hovers <= 1
 }
