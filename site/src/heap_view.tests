@@ -1,18 +1,25 @@
 // These read the shapes that the page draws, and not what the rules say of them.
+import colors
+import palette
 import test_tabs { BrowserTab, css, wait }
-import ./player { fall_for, find_pair, read_heap, sock, solve, start_wash, yarns }
-import ./polygons { do_overlap }
+import ./player { fall_for, find_pair, parts, read_heap, shapes_of, sock, solve, start_wash, yarns }
+import ./polygons { do_overlap, is_inside, is_on, middle, signed_area }
+import ./pose { ankle_end }
 
 with test_tabs
 
-fn polygons(tab: BrowserTab, at: Int, part: Str) -> List<List<Point>> {
-  path = tab.attribute(css("#sock-{at} .{part}"), "d") else panic("a part isn't drawn")
-  path.replace("Z", "").split('M').list()[1..].map(polygon => {
-    polygon.split('L').list().map(corner => {
-      [x, y] = corner.words().list().filter_map(word => word.to_float()) else panic("a bad corner")
-      Point { x, y }
-    })
-  })
+fn fill(tab: BrowserTab, at: Int, part: Str) -> colors.Color {
+  colors.parse(tab.attribute(css("#sock-{at} .{part}"), "fill") else "") else panic("no fill")
+}
+
+// The stretch of a drawn sock that lies between its heel and its toe, where its pattern is read.
+fn foot_of(wool: [Point]) -> List<Point> {
+  var foot = List<Point>()
+  for corner, spot in outlines.whole_sock() {
+    if ankle_end + 2.0 <= spot.along <= toe_start - 2.0 { foot.push(wool[corner]) }
+  }
+
+  foot
 }
 
 // How many shapes each pattern has on a sock, and how many corners each of those has.
@@ -26,7 +33,7 @@ test "every sock is drawn in the yarns and the pattern that its label names" {
   tab = start_wash()
   for _ in 0..5 {
     for at, words in read_heap(tab) {
-      shapes = polygons(tab, at, "pattern")
+      shapes = shapes_of(tab, at, "pattern")
       expect yarns(tab, "#sock-{at}") == words[..3]
       expect pattern_shapes.has((words[3], shapes.size, shapes[0].size))
     }
@@ -36,7 +43,53 @@ test "every sock is drawn in the yarns and the pattern that its label names" {
   }
 }
 
-test "no sock is drawn over a cuff, a heel or a toe, or outside the picture" {
+test "every sock's features are painted over its wool, in colors that show against it" {
+  set_time_limit(60s)
+  tab = start_wash()
+  for _ in 0..5 {
+    socks = tab.count(css(".sock"))
+    expect tab.count(css(".sock .wool ~ .pattern ~ .cuff ~ .heel ~ .toe")) == socks
+    for at in 0..socks {
+      wool = fill(tab, at, "wool")
+      expect parts.all(part => tab.is_visible(css("#sock-{at} .{part}")))
+      expect palette.contrast(fill(tab, at, "pattern"), wool) >= 2.7
+
+      // These have a line of ink around them too.
+      expect parts[..3].all(part => palette.contrast(fill(tab, at, part), wool) >= 1.5)
+    }
+
+    solve(tab)
+    tab.click(css(".step"))
+  }
+}
+
+test "every feature is drawn on its own sock, and the foot shows the pattern" {
+  set_time_limit(60s)
+  tab = start_wash()
+  for _ in 0..5 {
+    for at in 0..tab.count(css(".sock")) {
+      wool = shapes_of(tab, at, "wool")[0]
+      for part in parts {
+        shapes = shapes_of(tab, at, part)
+        expect shapes.all(shape => shape.all(corner => is_on(corner, wool)))
+        share = shapes.sum(shape => signed_area(shape).abs()) / signed_area(wool).abs()
+        expect if part == "pattern" { 0.1 < share < 0.5 } else { 0.05 < share < 0.15 }
+      }
+
+      foot = foot_of(wool)
+      expect shapes_of(tab, at, "pattern").any(shape => is_inside(middle(shape), foot))
+      patches = parts[..3].flat_map(part => shapes_of(tab, at, part)) + [foot]
+      for i, patch in patches {
+        expect not patches[..i].any(other => do_overlap(patch, other))
+      }
+    }
+
+    solve(tab)
+    tab.click(css(".step"))
+  }
+}
+
+test "no sock is drawn over a cuff, a heel, a toe or a foot's pattern, or outside the picture" {
   set_time_limit(60s)
   tab = start_wash()
   for _ in 0..5 {
@@ -45,10 +98,11 @@ test "no sock is drawn over a cuff, a heel or a toe, or outside the picture" {
     var below = List<List<Point>>()
     for layer in 1..=tab.count(css(".sock")) {
       expect tab.attribute(css(".sock:nth-child({layer})"), "id") == "sock-{layer - 1}"
-      body = polygons(tab, layer - 1, "wool")[0]
+      body = shapes_of(tab, layer - 1, "wool")[0]
       expect body.all(point => left < point.x < left + width and top < point.y < top + height)
       expect not below.any(feature => do_overlap(body, feature))
-      for part in ["cuff", "heel", "toe"] { below.extend(polygons(tab, layer - 1, part)) }
+      for part in ["cuff", "heel", "toe"] { below.extend(shapes_of(tab, layer - 1, part)) }
+      below.push(foot_of(body))
     }
 
     solve(tab)
@@ -79,7 +133,7 @@ test "in a real browser, a pointer that rests on a sock's focus ring doesn't mak
   expect tab.bounding_boxes(css("#sock-11:focus-visible")).size == 1
 
   // The ring reaches 3 beyond the outline, and a hover's reaches 2.
-  outline = polygons(tab, 11, "wool")[0]
+  outline = shapes_of(tab, 11, "wool")[0]
   (one_side, other_side) = (outline[1], outline[outline.size - 2])
   outward = (one_side - other_side) * (2.5 / (one_side - other_side).length())
   var hovers = 0

@@ -1,5 +1,6 @@
 // A player for the page tests, who knows only what the page shows.
 import test_tabs { BrowserTab, css, open_tab, wait }
+import ./geometry { Point }
 import ./loads { Yarn }
 
 pub const parts: List<Text> = ["cuff", "heel", "toe", "pattern"]
@@ -65,6 +66,17 @@ pub fn yarns(tab: BrowserTab, selector: Str) -> List<Text> {
   parts[..3].map(part => {
     fill = tab.attribute(css("{selector} .{part}"), "fill") else panic("there's no {part}")
     Yarn.all.first_where(yarn => yarn.color == fill)?.name else "?"
+  })
+}
+
+// The shapes that are really drawn for a part of a sock, such as "wool" or "pattern".
+pub fn shapes_of(tab: BrowserTab, at: Int, part: Str) -> List<List<Point>> {
+  path = tab.attribute(css("#sock-{at} .{part}"), "d") else panic("a part isn't drawn")
+  path.replace("Z", "").split('M').list()[1..].map(polygon => {
+    polygon.split('L').list().map(corner => {
+      [x, y] = corner.words().list().filter_map(word => word.to_float()) else panic("a bad corner")
+      Point { x, y }
+    })
   })
 }
 

@@ -2,7 +2,7 @@
 import ./geometry { Point }
 
 // Counts how many of the polygon's sides a ray from the point crosses.
-fn is_inside(point: Point, polygon: [Point]) -> Bool {
+pub fn is_inside(point: Point, polygon: [Point]) -> Bool {
   var crossings = 0
   for i, a in polygon {
     b = polygon[(i + 1) % polygon.size]
@@ -15,4 +15,37 @@ fn is_inside(point: Point, polygon: [Point]) -> Bool {
 
 pub fn do_overlap(a: [Point], b: [Point]) -> Bool {
   a.any(point => is_inside(point, b)) or b.any(point => is_inside(point, a))
+}
+
+// Whether the point is inside the polygon, or so near a side that only rounding put it outside.
+pub fn is_on(point: Point, polygon: [Point]) -> Bool {
+  if is_inside(point, polygon) { return true }
+  for i, a in polygon {
+    if distance_to_side(point, a, polygon[(i + 1) % polygon.size]) < 0.3 { return true }
+  }
+
+  false
+}
+
+fn distance_to_side(point: Point, a: Point, b: Point) -> F64 {
+  (side, step) = (b - a, point - a)
+  if side == Point {} { return step.length() }
+  along = (step.x * side.x + step.y * side.y) / (side.x * side.x + side.y * side.y)
+  (step - side * along.clamp(0.0, 1.0)).length()
+}
+
+pub fn middle(polygon: [Point]) -> Point {
+  Point { x: polygon.sum(point => point.x), y: polygon.sum(point => point.y) }
+    * (1.0 / F64(polygon.size))
+}
+
+// Its sign says which way round the corners go, so a polygon's mirror image has the opposite one.
+pub fn signed_area(polygon: [Point]) -> F64 {
+  var doubled = 0.0
+  for i, a in polygon {
+    b = polygon[(i + 1) % polygon.size]
+    doubled += a.x * b.y - b.x * a.y
+  }
+
+  doubled / 2.0
 }
