@@ -110,6 +110,27 @@ test "no sock is drawn over a cuff, a heel, a toe or a foot's pattern, or outsid
   }
 }
 
+test "socks are drawn bent, and about half of them flipped" {
+  set_time_limit(60s)
+  tab = start_wash()
+  var flipped = 0, bent = 0
+  for _ in 0..5 {
+    for at in 0..tab.count(css(".sock")) {
+      if signed_area(shapes_of(tab, at, "wool")[0]) > 0.0 { flipped += 1 }
+
+      // On a straight sock, the cuff and the toe are over 200 apart.
+      reach = middle(shapes_of(tab, at, "cuff")[0]) - middle(shapes_of(tab, at, "toe")[0])
+      if reach.length() < 195.0 { bent += 1 }
+    }
+
+    solve(tab)
+    tab.click(css(".step"))
+  }
+
+  // A wash has 90 socks.
+  expect 30 <= flipped <= 60 and bent >= 45
+}
+
 test "in a real browser, the rings of a false match are around the parts that differ" {
   tab = start_wash()
   (first, second) = find_pair(tab, ["heel"])

@@ -26,3 +26,20 @@ test "a pile takes the shape of its space" {
   shape = F64(bounds.right - bounds.left) / F64(bounds.bottom - bounds.top)
   expect 0.75 < shape / aspect < 1.33
 }
+
+test "the socks of a pile lie either side up, and point and slouch every way" {
+  var rng = random.new(1)
+  poses = [0.6, 1.0, 1.3, 1.6].flat_map(aspect => {
+    toss(24, aspect, edit rng).layers.map(layer => layer.pose)
+  })
+
+  // Of 96, chance would flip 48, and point 24 into each quarter of the compass.
+  expect 33 <= poses.count(pose => pose.is_flipped) <= 63
+  for quarter in 0..4 {
+    expect poses.count(pose => (4.0 * pose.heading / tau).floor() == F64(quarter)) >= 10
+  }
+
+  expect poses.count(pose => pose.slouch < -0.3) >= 10
+  expect poses.count(pose => pose.slouch > 0.3) >= 10
+  expect poses.all(pose => pose.ankle > 0.5)
+}
