@@ -1,5 +1,5 @@
 // A heap of socks that keeps the game's rules. `Heap.of` is the only way to get one.
-import ./sock { Feature, Sock, are_near_twins, style_count }
+import ./sock { Feature, Sock, are_near_twins, differ_only_in, style_count }
 import ./tally { Tally }
 
 // `puppet` and `twin` are the positions of the true pair in `socks`.
@@ -53,10 +53,23 @@ fn is_even(socks: [Sock]) -> Bool {
   })
 }
 
+// How many ways there are to choose two socks that differ in this feature, and in no other.
+pub spec fn near_twin_pairs(socks: [Sock], feature: Feature) -> Int {
+  range_list(0, socks.size).sum(later => {
+    socks[..later].count(earlier => differ_only_in(earlier, socks[later], feature))
+  })
+}
+
 // How many pairs of socks differ in just the cuff, how many in just the heel, and so on.
-pub fn Heap.near_twins(self) -> Tally { Tally.by(feature => count_near_twins(@socks, feature)) }
+pub fn Heap.near_twins(self) -> Tally {
+  claim every feature: Feature { result.at(feature) == near_twin_pairs(@socks, feature) }
+
+  Tally.by(feature => count_near_twins(@socks, feature))
+}
 
 fn count_near_twins(socks: [Sock], feature: Feature) -> Int {
+  claim result == near_twin_pairs(socks, feature)
+
   var pairs = 0
   for later, sock in socks {
     pairs += socks[..later].count(earlier => are_near_twins(earlier, sock, feature))

@@ -36,6 +36,8 @@ pub fn Recipe.next(self, skips: Tally) -> Recipe {
     }
   }
 
+  claim Feature.all.sum(feature => result.near_twins.at(feature) - @near_twins.at(feature)) == 4
+
   // Skipping a feature more often never earns it fewer new ones than another feature gets.
   claim every worse: Feature {
     every better: Feature {

@@ -42,7 +42,15 @@ pub fn differences(a: Sock, b: Sock) -> List<Feature> {
 }
 
 // Near twins differ in one feature, and in nothing else.
+pub spec fn differ_only_in(a: Sock, b: Sock, feature: Feature) -> Bool {
+  (a.cuff != b.cuff) == (feature == :cuff)
+    and (a.heel != b.heel) == (feature == :heel)
+    and (a.toe != b.toe) == (feature == :toe)
+    and (a.pattern != b.pattern) == (feature == :pattern)
+}
+
 pub fn are_near_twins(a: Sock, b: Sock, feature: Feature) -> Bool {
+  claim result == differ_only_in(a, b, feature)
   claim result == every other: Feature { (a.style(other) != b.style(other)) == (other == feature) }
 
   a != b and a.restyled(feature, b.style(feature)) == b

@@ -1,5 +1,6 @@
 // A whole game: five heaps, each one built around what was skipped in the one before.
 import random { Rng }
+import ./heap { near_twin_pairs }
 import ./hunt { Hunt, Outcome }
 import ./knitting { knit }
 import ./loads { Load }
@@ -15,6 +16,10 @@ pub type Wash { pub readonly earlier: List<Hunt>, pub readonly hunt: Hunt, pub r
 
 // `skips` are from the last heap that the player searched, and `aspect` is the shape of her screen.
 pub fn Wash.new(skips: Tally, aspect: F64, edit rng: Rng) -> Wash {
+  claim every feature: Feature {
+    near_twin_pairs(result.hunt.heap.socks, feature) == if skips.at(feature) > 0 { 2 } else { 1 }
+  }
+
   deal([], Recipe.first(skips), aspect, edit rng)
 }
 
@@ -57,12 +62,14 @@ pub fn Wash.next_recipe(self) -> Recipe {
 pub fn Wash.with_next_heap(self, aspect: F64, edit rng: Rng) -> Wash? {
   claim (result is none) == (not @hunt.is_solved or @is_on_last_heap())
 
-  // After a false match, the heap that's dealt has more near twins in just the skipped features.
-  spec skipped_any = any feature: Feature { @hunt.skips.at(feature) > 0 }
-  claim if result is some(next) and skipped_any {
+  // The next heap has more near twins in each feature that was skipped, or in all if none was. In
+  // any other feature it has just as many as this one.
+  spec is_flawless = every feature: Feature { @hunt.skips.at(feature) <= 0 }
+  claim if result is some(next) {
     every feature: Feature {
-      (next.hunt.heap.near_twins().at(feature) > @hunt.heap.near_twins().at(feature))
-        == (@hunt.skips.at(feature) > 0)
+      spec added =
+        near_twin_pairs(next.hunt.heap.socks, feature) - near_twin_pairs(@hunt.heap.socks, feature)
+      if is_flawless or @hunt.skips.at(feature) > 0 { added > 0 } else { added == 0 }
     }
   }
 
