@@ -25,8 +25,33 @@ pub type Hunt {
   searched: Duration = 0s,
 }
   claim if @held is some(at) { 0 <= at < @heap.socks.size }
+  // The puppet remembers its pattern, then its cuff, and then no more.
+  claim @hints.size <= 2 and every i, hint in @hints {
+    hint == if i == 0 { :pattern } else { :cuff }
+  }
+  // The player never holds a sock that's out of the running.
+  claim if @held is some(at) { not @is_solved and fits_hints(@heap, @hints.size, at) }
 
-pub fn Hunt.new(heap: Heap) -> Hunt { Hunt { heap } }
+// Whether a sock agrees with all that the puppet has said in this many hints.
+spec fn fits_hints(heap: Heap, hints: Int, at: Int) -> Bool {
+  spec (sock, puppet) = (heap.socks[at], heap.socks[heap.puppet])
+  (hints < 1 or sock.pattern == puppet.pattern) and (hints < 2 or sock.cuff == puppet.cuff)
+}
+
+pub spec fn is_untouched(hunt: Hunt) -> Bool {
+  hunt.held is none
+    and not hunt.is_solved
+    and hunt.hints.is_empty()
+    and hunt.false_matches == 0
+    and hunt.skips == Tally {}
+    and hunt.searched == 0s
+}
+
+pub fn Hunt.new(heap: Heap) -> Hunt {
+  claim identical(result.heap, heap) and is_untouched(result)
+
+  Hunt { heap }
+}
 
 pub fn Hunt.puppet(self) -> Sock { @heap.socks[@heap.puppet] }
 
@@ -35,6 +60,7 @@ pub fn Hunt.is_true_pair(self, at: Int) -> Bool { at == @heap.puppet or at == @h
 // Whether a hint has shown that this sock isn't one of the pair.
 pub fn Hunt.is_ruled_out(self, at: Int) -> Bool {
   require 0 <= at < @heap.socks.size
+  claim result == not fits_hints(@heap, @hints.size, at)
   claim if @is_true_pair(at) { not result }
 
   @hints.any(feature => @heap.socks[at].style(feature) != @puppet().style(feature))
@@ -42,11 +68,50 @@ pub fn Hunt.is_ruled_out(self, at: Int) -> Bool {
 
 // Whether a sock is still in the running. Once the pair is found, no other is.
 pub fn Hunt.is_candidate(self, at: Int) -> Bool {
+  require 0 <= at < @heap.socks.size
+  claim result == if @is_solved { @is_true_pair(at) } else { fits_hints(@heap, @hints.size, at) }
+
+  // The true pair are never put out of reach, and no sock is until a hint or the find.
+  claim if @is_true_pair(at) or (@hints.is_empty() and not @is_solved) { result }
+
   if @is_solved { @is_true_pair(at) } else { not @is_ruled_out(at) }
+}
+
+// All that a tap does. This and the two like it below are named so that a Wash can claim them too.
+pub spec fn is_tap(before: Hunt, at: Int, outcome: Outcome, after: Hunt) -> Bool {
+  spec is_in_play = not before.is_solved and fits_hints(before.heap, before.hints.size, at)
+  spec socks = before.heap.socks
+  spec is_right_outcome = match outcome {
+    :ignored => not is_in_play and after.held == before.held
+    :picked_up => is_in_play and before.held is none and after.held == at
+    :put_down => is_in_play and before.held == at and after.held is none
+    :found => is_in_play and before.held is some(held) and held != at and socks[held] == socks[at]
+    :false_match(pair) => is_in_play
+      and before.held == pair.first
+      and pair.second == at
+      and socks[pair.first] != socks[at]
+      and after.held is none
+      and every feature: Feature {
+        pair.skipped.has(feature) == (socks[pair.first].style(feature) != socks[at].style(feature))
+      }
+  }
+
+  is_right_outcome
+    and identical(after.heap, before.heap)
+    and after.hints == before.hints
+    and after.searched == before.searched
+    and after.is_solved == (before.is_solved or outcome is :found)
+    and after.false_matches
+      == before.false_matches + (if outcome is :false_match(_) { 1 } else { 0 })
+    and every feature: Feature {
+      spec is_skipped = outcome is :false_match(pair) and pair.skipped.has(feature)
+      after.skips.at(feature) == before.skips.at(feature) + if is_skipped { 1 } else { 0 }
+    }
 }
 
 pub fn Hunt.tap(edit self, at: Int) -> Outcome {
   require 0 <= at < @heap.socks.size
+  claim is_tap(old self, at, result, self)
   claim identical(@heap, old @heap)
 
   // Tapping both of the true pair always wins, and nothing else does.
@@ -83,18 +148,43 @@ pub fn Hunt.tap(edit self, at: Int) -> Outcome {
 
 pub fn Hunt.has_hint(self) -> Bool { not @is_solved and @hints.size < hint_order.size }
 
+// All that asking for a hint does. The sock in her hand stays there if it's still in the running.
+pub spec fn is_hint(before: Hunt, told: Feature?, after: Hunt) -> Bool {
+  spec has_none = before.is_solved or before.hints.size == 2
+  feature = told else return has_none and identical(after, before)
+  spec keeps_hold = before.held is some(at) and fits_hints(after.heap, after.hints.size, at)
+  not before.is_solved
+    and not after.is_solved
+    and after.hints == before.hints + [feature]
+    and after.held == (if keeps_hold { before.held } else { none })
+    and identical(after.heap, before.heap)
+    and after.searched == before.searched
+    and after.false_matches == before.false_matches
+    and after.skips == before.skips
+}
+
 // Returns the feature that the puppet has remembered, or none if it has no more hints.
 pub fn Hunt.take_hint(edit self) -> Feature? {
+  claim is_hint(old self, result, self)
+
   if not @has_hint() { return none }
 
   feature = hint_order[@hints.size]
+  was_held = @held.take()
   @hints.push(feature)
-  if @held is some(at) and @is_ruled_out(at) { @held = none }
+  if was_held is some(at) and not @is_ruled_out(at) { @held = at }
   feature
 }
 
-// The clock stops once the pair is found.
+// All that passing time does. The clock stops once the pair is found.
+pub spec fn is_wait(before: Hunt, time: Duration, after: Hunt) -> Bool {
+  if before.is_solved { return identical(after, before) }
+  identical(after, Hunt { ..before, searched: before.searched + time })
+}
+
 pub fn Hunt.spend(edit self, time: Duration) {
+  claim is_wait(old self, time, self)
+
   if not @is_solved { @searched += time }
 }
 

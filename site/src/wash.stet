@@ -1,7 +1,7 @@
 // A whole game: five heaps, each one built around what was skipped in the one before.
 import random { Rng }
 import ./heap { near_twin_pairs }
-import ./hunt { Hunt, Outcome }
+import ./hunt { Hunt, Outcome, is_hint, is_tap, is_wait }
 import ./knitting { knit }
 import ./loads { Load }
 import ./pile { Pile }
@@ -77,8 +77,26 @@ pub fn Wash.with_next_heap(self, aspect: F64, edit rng: Rng) -> Wash? {
   deal(@hunts(), @next_recipe(), aspect, edit rng)
 }
 
-pub fn Wash.tap(edit self, at: Int) -> Outcome { @hunt.tap(at) }
+// No sock moves, and the heaps that are finished stay as they were.
+spec fn changes_only_the_hunt(before: Wash, after: Wash) -> Bool {
+  identical(after.earlier, before.earlier) and identical(after.pile, before.pile)
+}
 
-pub fn Wash.take_hint(edit self) -> Feature? { @hunt.take_hint() }
+pub fn Wash.tap(edit self, at: Int) -> Outcome {
+  require 0 <= at < @hunt.heap.socks.size
+  claim is_tap(old @hunt, at, result, @hunt) and changes_only_the_hunt(old self, self)
 
-pub fn Wash.spend(edit self, time: Duration) { @hunt.spend(time) }
+  @hunt.tap(at)
+}
+
+pub fn Wash.take_hint(edit self) -> Feature? {
+  claim is_hint(old @hunt, result, @hunt) and changes_only_the_hunt(old self, self)
+
+  @hunt.take_hint()
+}
+
+pub fn Wash.spend(edit self, time: Duration) {
+  claim is_wait(old @hunt, time, @hunt) and changes_only_the_hunt(old self, self)
+
+  @hunt.spend(time)
+}
