@@ -1,5 +1,6 @@
 // What's remembered from one visit to the next.
 import json { Json }
+import ./sock { Feature }
 import ./tally { Tally }
 
 pub data History {
@@ -17,6 +18,10 @@ pub History is Json
 pub fn History.add_wash(edit self, ms: Int, skips: Tally) -> Bool {
   claim @best_ms == min(ms, old @best_ms else ms)
   claim result == (old @best_ms is some(best) and ms < best)
+  claim @washes == old @washes + 1 and @last_heap_skips == old @last_heap_skips
+  claim every feature: Feature {
+    @skips.at(feature) == old @skips.at(feature) + skips.at(feature)
+  }
 
   best = @best_ms else ms
   @best_ms = min(ms, best)

@@ -1,7 +1,7 @@
 // A whole game: five heaps, each one built around what was skipped in the one before.
 import random { Rng }
 import ./heap { near_twin_pairs }
-import ./hunt { Hunt, Outcome, is_hint, is_tap, is_wait }
+import ./hunt { Hunt, Outcome, is_hint, is_tap, is_untouched, is_wait }
 import ./knitting { knit }
 import ./loads { Load }
 import ./pile { Pile }
@@ -13,9 +13,13 @@ import ./tossing { toss }
 // The sock at each position in the hunt's heap lies at the same position in the pile.
 pub type Wash { pub readonly earlier: List<Hunt>, pub readonly hunt: Hunt, pub readonly pile: Pile }
   claim @pile.layers.size == @hunt.heap.socks.size
+  // There are at most five heaps, which grow from 12 socks to 24, and none is left unsolved.
+  claim @earlier.size < 5 and @hunt.heap.socks.size == 12 + 3 * @earlier.size
+  claim every hunt in @earlier { hunt.is_solved }
 
 // `skips` are from the last heap that the player searched, and `aspect` is the shape of her screen.
 pub fn Wash.new(skips: Tally, aspect: F64, edit rng: Rng) -> Wash {
+  claim result.earlier.is_empty() and is_untouched(result.hunt)
   claim every feature: Feature {
     near_twin_pairs(result.hunt.heap.socks, feature) == if skips.at(feature) > 0 { 2 } else { 1 }
   }
@@ -24,6 +28,8 @@ pub fn Wash.new(skips: Tally, aspect: F64, edit rng: Rng) -> Wash {
 }
 
 fn deal(take earlier: List<Hunt>, recipe: Recipe, aspect: F64, edit rng: Rng) -> Wash {
+  proved require earlier.size < 5 and recipe.size == 12 + 3 * earlier.size
+  proved require every hunt in earlier { hunt.is_solved }
   claim result.hunt.heap.near_twins() == recipe.near_twins
 
   heap = knit(recipe.size, recipe.near_twins, edit rng) else panic("a heap couldn't be knitted")
@@ -32,12 +38,19 @@ fn deal(take earlier: List<Hunt>, recipe: Recipe, aspect: F64, edit rng: Rng) ->
 
 pub fn Wash.load(self) -> Load { Load.all[@earlier.size] }
 
-pub fn Wash.is_on_last_heap(self) -> Bool { @earlier.size == heaps_per_wash - 1 }
+pub fn Wash.is_on_last_heap(self) -> Bool {
+  claim result == (@hunt.heap.socks.size == 24)
+
+  @earlier.size == heaps_per_wash - 1
+}
 
 pub fn Wash.hunts(self) -> List<Hunt> { @earlier + [@hunt] }
 
 // One sock of each pair that has been found.
 pub fn Wash.pairs(self) -> List<Sock> {
+  // The pair that's still being looked for isn't given away.
+  claim result.size == @earlier.size + if @hunt.is_solved { 1 } else { 0 }
+
   @hunts().filter(hunt => hunt.is_solved).map(hunt => hunt.puppet())
 }
 
@@ -49,10 +62,18 @@ pub fn Wash.time(self) -> Duration {
 }
 
 pub fn Wash.skips(self) -> Tally {
+  claim every feature: Feature {
+    result.at(feature) == (@earlier + [@hunt]).sum(hunt => hunt.skips.at(feature))
+  }
+
   Tally.by(feature => @hunt.skips.at(feature) + @earlier.sum(hunt => hunt.skips.at(feature)))
 }
 
-pub fn Wash.false_matches(self) -> Int { @hunts().sum(hunt => hunt.false_matches) }
+pub fn Wash.false_matches(self) -> Int {
+  claim result == @earlier.sum(hunt => hunt.false_matches) + @hunt.false_matches
+
+  @hunts().sum(hunt => hunt.false_matches)
+}
 
 pub fn Wash.next_recipe(self) -> Recipe {
   Recipe { size: @hunt.heap.socks.size, near_twins: @hunt.heap.near_twins() }.next(@hunt.skips)
@@ -61,6 +82,9 @@ pub fn Wash.next_recipe(self) -> Recipe {
 // Returns none if the pair hasn't been found yet, or if this heap is the last.
 pub fn Wash.with_next_heap(self, aspect: F64, edit rng: Rng) -> Wash? {
   claim (result is none) == (not @hunt.is_solved or @is_on_last_heap())
+  claim if result is some(next) {
+    identical(next.earlier, @earlier + [@hunt]) and is_untouched(next.hunt)
+  }
 
   // The next heap has more near twins in each feature that was skipped, or in all if none was. In
   // any other feature it has just as many as this one.
