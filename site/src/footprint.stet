@@ -21,6 +21,8 @@ pub type Footprint {
   bounds: Bounds,
 }
   claim every disc in @body { is_within(disc, @bounds) }
+  // With no discs, a sock would hide nothing and have nothing to hide.
+  claim @body.size == 14 and @windows.size == 4
 
 pub fn Footprint.new(pose: Pose) -> Footprint {
   body = body_slices.map(slice => Disc.around(pose.place_all(slice)))
@@ -29,6 +31,14 @@ pub fn Footprint.new(pose: Pose) -> Footprint {
 }
 
 pub fn Footprint.moved(self, x: Int, y: Int) -> Footprint {
+  claim every i, disc in @body {
+    result.body[i] == Disc { ..disc, x: disc.x + x, y: disc.y + y }
+  }
+
+  claim every i, disc in @windows {
+    result.windows[i] == Disc { ..disc, x: disc.x + x, y: disc.y + y }
+  }
+
   body = @body.map(disc => disc.moved(x, y))
   Footprint {
     pose: Pose { ..@pose, start: @pose.start + Point { x: F64(x), y: F64(y) } },

@@ -2,7 +2,7 @@
 //
 // Nothing here knows what the socks look like, so a sock's place can't give the true pair away.
 import ./footprint { Footprint, leaves_in_view }
-import ./geometry { Bounds, discs_that_share_a_spot_touch, holds }
+import ./geometry { Bounds, discs_that_share_a_spot_touch, holds, is_within }
 
 // The socks are listed from the bottom up, which is the order to draw them in.
 pub type Pile { pub readonly layers: List<Footprint> }
@@ -45,7 +45,11 @@ pub fn Pile.add(edit self, sock: Footprint) -> Bool {
 }
 
 // A rectangle that holds every sock.
-pub fn Pile.bounds(self) -> Bounds { Bounds.around(@layers.flat_map(layer => layer.body)) }
+pub fn Pile.bounds(self) -> Bounds {
+  claim every layer in @layers { every disc in layer.body { is_within(disc, result) } }
+
+  Bounds.around(@layers.flat_map(layer => layer.body))
+}
 
 // No spot in the window around a feature is under any part of a sock that lies higher up.
 pub proof fn no_spot_is_covered(pile: Pile, upper: Size, lower: Size, x: Int, y: Int) {
