@@ -40,3 +40,17 @@ test "over many heaps, the true pair has no favorite style and no favorite place
   expect styles.all(times => (times - 300).abs() <= 56)
   expect places.all(times => (times - 150).abs() <= 45)
 }
+
+// A heap that can't be knitted would stop the wash, and one lucky seed doesn't show how likely that
+// is. These are the hardest recipes that a player can reach, where about 60% of searches succeed.
+test "even the hardest recipes are found so often that giving up is out of the question" {
+  set_time_limit(60s)
+  (skipped, others) = (each(Feature.all), each(1, 2))
+  wanted = Tally.by(feature => if feature == skipped { 18 } else { others })
+  var rng = random.new(1), found = 0
+  for _ in 0..24 {
+    if search(24, wanted, edit rng) is not none { found += 1 }
+  }
+
+  expect (1.0 - F64(found) / 24.0).pow(F64(most_attempts)) < 1e-20
+}

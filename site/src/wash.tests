@@ -37,3 +37,28 @@ test "a player who keeps skipping heels meets more and more heel twins" {
   expect wash.hunts().size == 5 and wash.load() == :lilacs
   expect (wash.time(), wash.false_matches(), wash.skips()) == (25s, 5, Tally { heel: 5 })
 }
+
+test "over many deals, the true pair lies like any other two socks" {
+  set_time_limit(120s)
+  var rng = random.new(1)
+  var upper_half = 0, outer_half = 0, flipped = 0, same_side_up = 0, close_together = 0
+  for _ in 0..120 {
+    wash = Wash(Tally {}, 1.0, edit rng)
+    (layers, puppet, twin) = (wash.pile.layers, wash.hunt.heap.puppet, wash.hunt.heap.twin)
+    places = layers.map(layer => layer.middle().center())
+    for at in [puppet, twin] {
+      if at >= 6 { upper_half += 1 }
+      if places.count(place => place.length() < places[at].length()) >= 6 { outer_half += 1 }
+      if layers[at].pose.is_flipped { flipped += 1 }
+    }
+
+    if layers[puppet].pose.is_flipped == layers[twin].pose.is_flipped { same_side_up += 1 }
+    gaps = places.map(place => (place - places[puppet]).length())
+    if gaps.count(gap => gap < gaps[twin]) <= 5 { close_together += 1 }
+  }
+
+  // Chance would give half of 240 socks, and about half of 120 pairs. The margins are about four
+  // standard deviations.
+  expect [upper_half, outer_half, flipped].all(times => (times - 120).abs() <= 30)
+  expect [same_side_up, close_together].all(times => (times - 57).abs() <= 23)
+}
