@@ -40,3 +40,16 @@ test "the game can be played with a damaged history, or with nowhere to save" wi
   finish_wash(tab, 1s, mistakes: [["heel"]])
   expect tab.texts(css("h1")) == ["Your eye checks heels last"]
 }
+
+test "two tabs that are played at once both add to the history" with test_tabs {
+  set_time_limit(120s)
+  (first, second) = (start_wash(), start_wash())
+  fall_for(second, ["toe"])
+  finish_wash(first, 1s, mistakes: [["cuff"]])
+
+  // The second tab's clock has run through those 6 seconds.
+  finish_wash(second, 1s)
+  expect second.texts(css(".summary")) == ["Five pairs in 14.0 s, with 1 false match."]
+  both = "Over 2 washes, you've skipped cuffs and toes most. Your best time is 8.0 s."
+  expect [first, second].all(tab => tab.texts(css(".all-time")) == [both])
+}
