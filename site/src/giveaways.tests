@@ -1,6 +1,6 @@
 // Until a hint or the find, the page has to treat the true pair like any other two socks.
 import test_tabs { BrowserTab, css, wait }
-import ./player { ask_for_hint, find_pair, read_heap, sock, solve, speech, start_wash, tap }
+import ./player { ask_for_hint, find_pair, read_heap, sock, solve, speech, start_wash, tap, yarns }
 
 with test_tabs
 
@@ -43,15 +43,19 @@ fn are_alike(tab: BrowserTab, socks: [Int]) -> Bool {
 // How many things are drawn in the heap, apart from its socks.
 fn marks(tab: BrowserTab) -> Int { tab.count(css(".heap > :not(.sock)")) }
 
+fn is_puppet_blank(tab: BrowserTab) -> Bool {
+  yarns(tab, ".puppet") == ["?", "?", "?"] and tab.count(css("#puppet-fabric path")) == 0
+}
+
 test "the true pair is drawn like any other sock, in every heap, until it's found" {
   set_time_limit(60s)
   tab = start_wash()
   for _ in 0..5 {
     socks = pair_and_others(tab)
     expect are_alike(tab, socks) and marks(tab) == 0
-    expect tab.is_focused("The heap")
+    expect tab.is_focused("The heap") and is_puppet_blank(tab)
     solve(tab)
-    expect not are_alike(tab, socks) and marks(tab) == 2
+    expect not are_alike(tab, socks) and marks(tab) == 2 and not is_puppet_blank(tab)
     tab.click(css(".step"))
   }
 }
@@ -61,7 +65,7 @@ test "neither a long search nor a pause sets the true pair apart" {
   tab = start_wash()
   socks = pair_and_others(tab)
   wait(2m)
-  expect are_alike(tab, socks) and marks(tab) == 0
+  expect are_alike(tab, socks) and marks(tab) == 0 and is_puppet_blank(tab)
   tab.click("Pause")
   tab.click("Keep looking")
   expect are_alike(tab, socks) and marks(tab) == 0
@@ -73,6 +77,7 @@ test "picking up one of the true pair is like picking up any sock, and its twin 
   responses = socks.map(held => {
     tap(tab, held)
     expect are_alike(tab, socks.filter(at => at != held)) and marks(tab) == 1
+    expect is_puppet_blank(tab)
     expect tab.attribute(css(".glow"), "d") == tab.attribute(css("#sock-{held} .wool"), "d")
     response =
       (treatment(tab, held), tab.texts(css("aside")), tab.attribute(css(".puppet"), "class"))
@@ -90,7 +95,7 @@ test "a false match doesn't tell which of its socks is one of the true pair" {
     tap(tab, first)
     tap(tab, second)
     expect are_alike(tab, [puppet, other]) and are_alike(tab, [twin, bystander])
-    expect marks(tab) == tab.count(css(".ring"))
+    expect marks(tab) == tab.count(css(".ring")) and is_puppet_blank(tab)
   }
 }
 
@@ -113,4 +118,17 @@ test "a hint fades just the socks that it rules out, and leaves the rest alike" 
 
     expect are_alike(tab, left) and marks(tab) == 0
   }
+}
+
+test "the arrow keys lead to the true pair as they do to every other sock" {
+  tab = start_wash()
+  var reached = Set<Text?>()
+  for at in 0..12 {
+    for key in ["left", "right", "up", "down"] {
+      tab.press_in(sock(at), key)
+      if not tab.is_focused(sock(at)) { reached.add(tab.attribute(css(".sock:focus"), "id")) }
+    }
+  }
+
+  expect reached.size == 12
 }

@@ -48,7 +48,9 @@ test "every sock's features are painted over its wool, in colors that show again
   tab = start_wash()
   for _ in 0..5 {
     socks = tab.count(css(".sock"))
-    expect tab.count(css(".sock .wool ~ .pattern ~ .cuff ~ .heel ~ .toe")) == socks
+    order =
+      ".shadow:first-child + .wool + .pattern + .cuff + .ribs + .heel + .toe + .edge:last-child"
+    expect tab.count(css(".sock {order}[fill=none]")) == socks
     for at in 0..socks {
       wool = fill(tab, at, "wool")
       expect parts.all(part => tab.is_visible(css("#sock-{at} .{part}")))

@@ -21,7 +21,6 @@ path {
 
 /* Hovering changes the edge's width, so the edge mustn't decide whether a sock is hovered. */
 .edge {
-  fill: none;
   pointer-events: none;
   stroke: var(--edge-color, var(--ink));
   stroke-width: var(--edge-width, 2);

@@ -33,7 +33,7 @@ pub view Drawing(sock: Sock, pose: Pose, load: Load) {
     <path class="ribs" d={path_of(pose, cuff_ribs)}/>
     <path class="heel" d={path_of(pose, [outlines.of(:heel)])} fill={load.yarn(sock.heel).color}/>
     <path class="toe" d={path_of(pose, [outlines.of(:toe)])} fill={load.yarn(sock.toe).color}/>
-    <path class="edge" d={@outline}/>
+    <path class="edge" d={@outline} fill="none"/>
   </g>
 }
 

@@ -11,16 +11,21 @@ pub fn direction_of(key: Str) -> Point? {
   }
 }
 
-// The position of the nearest place that's ahead. One that's off to the side counts as further.
+// The position of the nearest place that's ahead, by way of the streets of a grid. One that's more
+// ahead than aside comes before any that isn't. So whichever place the player wants, the arrow that
+// points most toward it never takes her further from it, and no place is out of reach.
 pub fn next_place(places: [(Int, Point)], from: Point, direction: Point) -> Int? {
-  var best: Int? = none, least = 0.0
+  var best: Int? = none, least = (false, 0.0, 0.0)
   for (at, place) in places {
     step = place - from
     ahead = step.x * direction.x + step.y * direction.y
-    distance = ahead + 2.0 * (step.x * direction.y - step.y * direction.x).abs()
-    if ahead > 0.0 and (best is none or distance < least) {
+    aside = step.x * direction.y - step.y * direction.x
+
+    // Each diagonal belongs to just one arrow, and a tie goes to the place that's nearer to it.
+    rank = (not (-ahead < aside <= ahead), ahead + aside.abs(), ahead - aside)
+    if ahead > 0.0 and (best is none or rank < least) {
       best = at
-      least = distance
+      least = rank
     }
   }
 
