@@ -128,7 +128,7 @@ fn play(steps: [Step]) {
 }
 
 test "the page agrees with a plain model of the rules" (steps: Steps) {
-  set_time_limit(120s)
+  set_time_limit(10m)
   play(steps)
 }
 

@@ -46,7 +46,9 @@ pub fn Pile.add(edit self, sock: Footprint) -> Bool {
 
 // A rectangle that holds every sock.
 pub fn Pile.bounds(self) -> Bounds {
-  claim every layer in @layers { every disc in layer.body { is_within(disc, result) } }
+  claim every layer in @layers {
+    every disc in layer.body { is_within(disc, result) }
+  }
 
   Bounds.around(@layers.flat_map(layer => layer.body))
 }
