@@ -47,3 +47,30 @@ test "holding H down takes one hint, and the arrows then skip the faded socks" {
 
   expect focused_sock(tab) is not none
 }
+
+// Only a real browser presses a button when Space is let go, and asking for a box brings one.
+fn start_in_real_browser() -> BrowserTab {
+  tab = start_wash()
+  _ = tab.bounding_box(css(".heap"))
+  wait(1s)
+  tab
+}
+
+fn hold(tab: BrowserTab, key: Str, repeats: Int) {
+  tab.key_down(key)
+  wait(1s)
+  for _ in 0..repeats { tab.key_repeat(key) }
+
+  tab.key_up(key)
+}
+
+test "holding Space on the twin doesn't go on to press Next heap" {
+  tab = start_in_real_browser()
+  (first, second) = find_pair(tab, [])
+  tab.press_in(sock(first), "space")
+  tab.focus(sock(second))
+  hold(tab, "space", 3)
+  expect tab.texts(css(".bubble strong")) == ["There you are!"] and tab.is_focused("Next heap")
+  hold(tab, "space", 3)
+  expect tab.is_visible("Heap 2 of 5 · 15 socks")
+}
