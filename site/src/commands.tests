@@ -74,3 +74,35 @@ test "holding Space on the twin doesn't go on to press Next heap" {
   hold(tab, "space", 3)
   expect tab.is_visible("Heap 2 of 5 · 15 socks")
 }
+
+// What holding a key leaves on the page, apart from anything that depends on the deal.
+fn after_holding(key: Str, control: Str, repeats: Int) -> (List<Text>, Int) {
+  tab = start_in_real_browser()
+  (first, second) = find_pair(tab, [])
+  tab.press_in(sock(first), "enter")
+  tab.focus(match control {
+    "the held sock" => sock(first)
+    "its twin" => sock(second)
+    else => control
+  })
+
+  hold(tab, key, repeats)
+  shown = (
+    tab.texts(css("hgroup, .clock, .bubble strong, .step, dialog h2")),
+    tab.count(css("[aria-pressed=true]")),
+  )
+
+  tab.close()
+  shown
+}
+
+test "a key that's held down does just what one press of it does, wherever the focus is" {
+  set_time_limit(120s)
+  (key, control) = each(
+    ["enter", "space"].flat_map(key => {
+      ["the held sock", "its twin", "Hint (+10 s)", "Sound", "Pause"].map(control => (key, control))
+    }) + all.map(command => (command.keys[..], "its twin"))
+  )
+
+  expect after_holding(key, control, 3) == after_holding(key, control, 0)
+}
