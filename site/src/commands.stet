@@ -15,8 +15,14 @@ pub const all: List<shortcuts.Command<Command>> = [
 var listener = shortcuts.Listener()
 
 pub fn press(event: KeyEvent) {
-  // A key that's held down mustn't spend both hints.
-  if event.repeat or game.stage != :playing { return }
+  if game.stage != :playing { return }
+
+  // A key that's held down mustn't spend both hints, or press the button that a find has focused.
+  if event.repeat {
+    if event.key == " " { event.prevent_default() }
+    return
+  }
+
   command = @listener.press(event, all) else return
   match command {
     :put_down => game.put_down()
