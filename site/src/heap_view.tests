@@ -3,7 +3,7 @@ import colors
 import palette
 import test_tabs { BrowserTab, css, wait }
 import ./player { fall_for, find_pair, parts, read_heap, shapes_of, sock, solve, start_wash, yarns }
-import ./polygons { do_overlap, is_inside, is_on, middle, signed_area }
+import ./polygons { distance_to_outline, do_overlap, is_inside, is_on, middle, signed_area }
 import ./pose { ankle_end }
 
 with test_tabs
@@ -168,4 +168,40 @@ test "in a real browser, a pointer that rests on a sock's focus ring doesn't mak
 
   // The sock's shadow is part of it, and may lie under one of the two points.
   expect hovers <= 1
+}
+
+// Points just outside each sock's outline, with the sock that shows there, if one does. They keep
+// clear of every line of ink, where either answer would be fair.
+fn points_beside_socks(tab: BrowserTab) -> List<(Point, Int)> {
+  bodies = List.filled_by(Size(tab.count(css(".sock"))), at => shapes_of(tab, at, "wool")[0])
+  var points = List<(Point, Int)>()
+  for body in bodies {
+    for corner in 0..body.size by 3 {
+      for step in [Point { y: 3.0 }, Point { x: 3.0 }, Point { y: -3.0 }, Point { x: -3.0 }] {
+        point = body[corner] + step
+        if bodies.any(other => distance_to_outline(point, other) < 2.0) { continue }
+        if is_inside(point, body) { continue }
+        if bodies.find_last_where(other => is_inside(point, other)) is some(top) {
+          points.push((point, top))
+        }
+      }
+    }
+  }
+
+  points
+}
+
+test "in a real browser, a click on a sock that's in another's shadow picks up that sock" {
+  tab = start_wash()
+  wait(1s)
+  bodies = List.filled_by(12, at => shapes_of(tab, at, "wool")[0])
+  shadow_offset = Point { x: 1.5, y: 4.0 }
+  (point, shaded) = points_beside_socks(tab).first_where(((point, at)) => {
+    bodies[at + 1..].any(upper => is_inside(point - shadow_offset, upper))
+  }) else panic("no sock is in a shadow")
+
+  tab.point_at(css(".heap"), point.x, point.y)
+  tab.pointer_down()
+  tab.pointer_up()
+  expect tab.attribute(css(".sock[aria-pressed=true]"), "id") == "sock-{shaded}"
 }

@@ -19,12 +19,16 @@ pub fn do_overlap(a: [Point], b: [Point]) -> Bool {
 
 // Whether the point is inside the polygon, or so near a side that only rounding put it outside.
 pub fn is_on(point: Point, polygon: [Point]) -> Bool {
-  if is_inside(point, polygon) { return true }
+  is_inside(point, polygon) or distance_to_outline(point, polygon) < 0.3
+}
+
+pub fn distance_to_outline(point: Point, polygon: [Point]) -> F64 {
+  var least = (point - polygon[0]).length()
   for i, a in polygon {
-    if distance_to_side(point, a, polygon[(i + 1) % polygon.size]) < 0.3 { return true }
+    least = min(least, distance_to_side(point, a, polygon[(i + 1) % polygon.size]))
   }
 
-  false
+  least
 }
 
 fn distance_to_side(point: Point, a: Point, b: Point) -> F64 {
