@@ -205,3 +205,23 @@ test "in a real browser, a click on a sock that's in another's shadow picks up t
   tab.pointer_up()
   expect tab.attribute(css(".sock[aria-pressed=true]"), "id") == "sock-{shaded}"
 }
+
+test "in a real browser, the pointer is on the sock that shows there, whatever else is drawn" {
+  set_time_limit(120s)
+  tab = start_wash()
+  fall_for(tab, parts)
+  wait(1s)
+
+  // The top sock has the focus ring, and the false match has its rings and its thicker ink.
+  tab.press_in(sock(11), "shift")
+  var points = points_beside_socks(tab)
+  expect points.size >= 40
+  for at in 0..12 {
+    for part in parts[..3] { points.push((middle(shapes_of(tab, at, part)[0]), at)) }
+  }
+
+  for (point, at) in points {
+    tab.point_at(css(".heap"), point.x, point.y)
+    expect tab.attribute(css(".sock:hover"), "id") == "sock-{at}"
+  }
+}
