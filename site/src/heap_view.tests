@@ -159,15 +159,11 @@ test "in a real browser, a pointer that rests on a sock's focus ring doesn't mak
   outline = shapes_of(tab, 11, "wool")[0]
   (one_side, other_side) = (outline[1], outline[outline.size - 2])
   outward = (one_side - other_side) * (2.5 / (one_side - other_side).length())
-  var hovers = 0
   for point in [one_side + outward, other_side - outward] {
     tab.point_at(css(".heap"), point.x, point.y)
     wait(100ms)
-    hovers += tab.count(css("#sock-11:hover"))
+    expect tab.count(css("#sock-11:hover")) == 0
   }
-
-  // The sock's shadow is part of it, and may lie under one of the two points.
-  expect hovers <= 1
 }
 
 // Points just outside each sock's outline, with the sock that shows there, if one does. They keep

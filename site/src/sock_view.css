@@ -5,6 +5,9 @@ path {
 .shadow {
   fill: rgb(70 40 20 / 0.16);
   translate: 1.5px 4px;
+
+  /* It falls on other socks, and a tap there is meant for them. */
+  pointer-events: none;
 }
 
 .cuff,
