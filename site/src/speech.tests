@@ -1,5 +1,8 @@
+import random
 import test_tabs { BrowserTab, css }
 import ./player { ask_for_hint, fall_for, find_pair, read_heap, solve, start_wash, tap, yarns }
+import ./sock { Sock, differences }
+import ./tally { Tally }
 
 with test_tabs
 
@@ -56,4 +59,35 @@ test "the puppet that's found wears its twin's pattern" {
     expect corners(tab, "#puppet-fabric path") == corners(tab, "#sock-{twin} .pattern")
     tab.click("Next heap")
   }
+}
+
+// How many there are in a heap of what the puppet has promised more of.
+fn promised(said: Str, socks: [Sock], feature: Feature) -> Int {
+  twins = socks.map(one => socks.count(other => differences(one, other) == [feature]))
+  if said.contains("more socks") { return twins.count(count => count > 0) }
+  expect said.contains("more near twins")
+  twins.sum(count => count) / 2
+}
+
+// Makes one false match in each heap, and holds the next heap to what the puppet then said of it.
+fn expect_promises_kept(seed: Int) {
+  var rng = random.new(seed)
+  var wash = Wash(Tally {}, 1.0, edit rng)
+  while not wash.is_on_last_heap() {
+    heap = copy wash.hunt.heap
+    first = rng.below(heap.socks.size)
+    second = heap.socks.find_where(other => other != heap.socks[first]) else panic("all alike")
+    for at in [first, second, heap.puppet, heap.twin] { _ = wash.tap(at) }
+
+    said = speech(wash, :found).detail
+    wash = wash.with_next_heap(1.0, edit rng) else panic("the wash ended early")
+    for feature in differences(heap.socks[first], heap.socks[second]) {
+      expect said.contains("{feature.name}s")
+      expect promised(said, wash.hunt.heap.socks, feature) > promised(said, heap.socks, feature)
+    }
+  }
+}
+
+test "the next heap has what the puppet promised, when its near twins come in threes" {
+  expect_promises_kept(0)
 }
