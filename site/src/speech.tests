@@ -69,9 +69,10 @@ fn promised(said: Str, socks: [Sock], feature: Feature) -> Int {
   twins.sum(count => count) / 2
 }
 
-// Makes one false match in each heap, and holds the next heap to what the puppet then said of it.
-fn expect_promises_kept(seed: Int) {
-  var rng = random.new(seed)
+// Three socks can make three near twins, so more near twins needn't mean more socks.
+test "the next heap always has what the puppet promised" {
+  set_time_limit(60s)
+  var rng = random.new(each(0..30))
   var wash = Wash(Tally {}, 1.0, edit rng)
   while not wash.is_on_last_heap() {
     heap = copy wash.hunt.heap
@@ -86,8 +87,4 @@ fn expect_promises_kept(seed: Int) {
       expect promised(said, wash.hunt.heap.socks, feature) > promised(said, heap.socks, feature)
     }
   }
-}
-
-test "the next heap has what the puppet promised, when its near twins come in threes" {
-  expect_promises_kept(0)
 }
