@@ -64,5 +64,5 @@ fn forecast(wash: Wash) -> Text {
     return "No false matches! Next, a few more near twins of every kind."
   }
 
-  "You skipped {words.plurals(skipped)}. The next heap has more socks that differ only there."
+  "You skipped {words.plurals(skipped)}. The next heap has more near twins that differ only there."
 }

@@ -16,7 +16,7 @@ test "the puppet says what was different about a false match" {
   expect player.speech(tab) == "The cuffs, toes and patterns are different."
   solve(tab)
   expect player.speech(tab)
-    == "You skipped cuffs, heels, toes and patterns. The next heap has more socks that differ only there."
+    == "You skipped cuffs, heels, toes and patterns. The next heap has more near twins that differ only there."
 }
 
 test "the puppet stops asking for a twin once the sock is put down" {
