@@ -53,3 +53,18 @@ test "two tabs that are played at once both add to the history" with test_tabs {
   both = "Over 2 washes, you've skipped cuffs and toes most. Your best time is 8.0 s."
   expect [first, second].all(tab => tab.texts(css(".all-time")) == [both])
 }
+
+test "a wash can be finished when a saved count has no room to grow" with test_tabs {
+  tab = start_wash()
+  tab.store(:local, "history", `{"skips": {"toe": 9223372036854775807}}`)
+  finish_wash(tab, 1s, mistakes: [["toe"]])
+  expect tab.texts(css("h1")) == ["Your eye checks toes last"]
+}
+
+test "a saved best time that's below zero isn't shown" with test_tabs {
+  tab = open_tab("/")
+  tab.store(:local, "history", `{"best_ms": 1500}`)
+  expect tab.texts(css(".best")) == ["Your best time is 1.5 s."]
+  tab.store(:local, "history", `{"best_ms": -1500}`)
+  expect tab.texts(css(".best")) == []
+}
