@@ -68,3 +68,15 @@ test "a saved best time that's below zero isn't shown" with test_tabs {
   tab.store(:local, "history", `{"best_ms": -1500}`)
   expect tab.texts(css(".best")) == []
 }
+
+test "whatever number has been saved, a wash can be finished and is recorded" with test_tabs {
+  set_time_limit(60s)
+  shape = each(`{"washes": N}`, `{"best_ms": N}`, `{"skips": {"toe": N}}`, `{"skips": {"heel": N}}`)
+  number = each(Int.min_value(), -1, 1 << 56, Int.max_value())
+  tab = start_wash()
+  tab.store(:local, "history", shape.replace("N", "{number}"))
+  finish_wash(tab, 1s, mistakes: [["toe"]])
+  saved = json.decode<History>(tab.stored(:local, "history") else panic("nothing was saved"))
+  expect saved.best_ms == 8_000 and saved.washes >= 1 and saved.skips.toe >= 1
+  expect Feature.all.all(feature => saved.skips.at(feature) >= 0)
+}
