@@ -1,7 +1,7 @@
 // The state of the page, and all that the player can do to it.
 import random { Rng }
 import storage
-import ./history { History }
+import ./history { History, read_history }
 import ./news { News }
 import ./sound
 import ./wash { Wash }
@@ -13,7 +13,7 @@ pub var wash: Wash? = none
 pub var news = News.dealt
 pub var is_new_best = false
 
-live saved = storage.slot("history", History {})
+live saved = storage.slot("history", History {}, from_text: read_history)
 pub live history = @saved.value
 
 var clock_read_at = Clock.monotonic()

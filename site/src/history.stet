@@ -14,6 +14,17 @@ pub data History {
 
 pub History is Json
 
+// Nobody could play enough to get here, and it leaves any count room to grow.
+const largest_number = 1 << 53
+
+// Returns none if the text is damaged, which includes having a number that no play could give.
+pub fn read_history(text: Str) -> History? {
+  history = try json.try_decode<History>(text)
+  numbers =
+    Feature.all.map(feature => history.skips.at(feature)) + [history.washes, history.best_ms else 0]
+  if numbers.all(number => 0 <= number <= largest_number) { history } else { none }
+}
+
 // Returns true if this wash beat the best of the earlier ones.
 pub fn History.add_wash(edit self, ms: Int, skips: Tally) -> Bool {
   claim @best_ms == min(ms, old @best_ms else ms)

@@ -66,6 +66,7 @@ test "a saved best time that's below zero isn't shown" with test_tabs {
   tab.store(:local, "history", `{"best_ms": 1500}`)
   expect tab.texts(css(".best")) == ["Your best time is 1.5 s."]
   tab.store(:local, "history", `{"best_ms": -1500}`)
+  tab.reload()
   expect tab.texts(css(".best")) == []
 }
 
