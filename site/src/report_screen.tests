@@ -58,3 +58,12 @@ test "the result can be copied" {
   expect tab.copied()
     == "The Only Matching Socks: I found five pairs in 13.0 s, and skipped cuffs most."
 }
+
+test "a player who skipped everything equally isn't said to have skipped anything most" {
+  tab = start_wash()
+  finish_wash(tab, 1s, mistakes: [["cuff heel toe pattern"]])
+  expect tab.texts(css("h1")) == ["Your eye skips everything equally"]
+  tab.click("Copy result")
+  expect tab.copied()
+    == "The Only Matching Socks: I found five pairs in 8.0 s, and skipped everything equally."
+}
