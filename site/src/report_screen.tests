@@ -1,5 +1,5 @@
 import test_tabs { css }
-import ./player { clock, finish_wash, near_twin_counts, start_wash }
+import ./player { clock, finish_wash, near_twin_counts, parts, start_wash }
 
 with test_tabs
 
@@ -66,4 +66,27 @@ test "a player who skipped everything equally isn't said to have skipped anythin
   tab.click("Copy result")
   expect tab.copied()
     == "The Only Matching Socks: I found five pairs in 8.0 s, and skipped everything equally."
+}
+
+// Which features a sentence singles out, and whether it says "nothing" or "equally".
+fn gist(sentence: Str) -> List<Text> {
+  (parts + ["nothing", "equally"]).filter(word => sentence.lower_ascii().contains(word))
+}
+
+test "the heading, the copied result and the count of all washes tell of the same features" {
+  set_time_limit(60s)
+  choice = each(0..16)
+  skipped = [0, 1, 2, 3].filter(i => (choice >> i) % 2 == 1).map(i => parts[i])
+  tab = start_wash()
+  tab.store(:local, "history", `{"washes": 1}`)
+  finish_wash(tab, 1s, mistakes: [skipped])
+  tab.click("Copy result")
+  expected: List<Text> = match skipped.size {
+    0 => ["nothing"]
+    4 => ["equally"]
+    else => skipped
+  }
+
+  sentences = tab.texts(css("h1, .all-time")) + [tab.copied() else panic("nothing was copied")]
+  expect sentences.map(gist) == [expected, expected, expected]
 }
