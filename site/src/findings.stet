@@ -29,6 +29,14 @@ pub fn verdict(skips: Tally) -> Text {
   "Your eye checks {words.plurals(last)} last"
 }
 
+// The same finding, to follow the word "skipped".
+pub fn what_was_skipped(skips: Tally) -> Text {
+  last = checked_last(skips)
+  if last.is_empty() { return "nothing" }
+  if last.size == Feature.all.size { return "everything equally" }
+  "{words.plurals(last)} most"
+}
+
 expect verdict(Tally {}) == "Nothing got past your eye"
 expect verdict(Tally { cuff: 1, toe: 2 }) == "Your eye checks toes last"
 expect verdict(Tally { cuff: 1, heel: 3, pattern: 3 }) == "Your eye checks heels and patterns last"

@@ -3,7 +3,7 @@ import icons { Icon }
 import widgets/toasts
 import ./clothesline { Clothesline }
 import ./diagram { Diagram }
-import ./findings { checked_last, verdict }
+import ./findings { verdict, what_was_skipped }
 import ./game
 import ./heap_table { HeapTable }
 import ./history { History }
@@ -46,9 +46,8 @@ pub view ReportScreen(wash: Wash) {
 }
 
 fn share(wash: Wash) {
-  last = checked_last(wash.skips())
-  finding = if last.is_empty() { "skipped nothing" } else { "skipped {words.plurals(last)} most" }
-  text = "The Only Matching Socks: I found five pairs in {words.time(wash.time())}, and {finding}."
+  (time, skipped) = (words.time(wash.time()), what_was_skipped(wash.skips()))
+  text = "The Only Matching Socks: I found five pairs in {time}, and skipped {skipped}."
   if await Clipboard.write(text) {
     toasts.show("Copied. Go and find out what a friend skips.", kind: :success)
   } else {
@@ -57,15 +56,8 @@ fn share(wash: Wash) {
 }
 
 view AllTime(history: History) {
-  live last = checked_last(history.skips)
-
   <p class="all-time muted">
-    "Over {history.washes} washes, "
-    if @last.is_empty() {
-      "you've skipped nothing."
-    } else {
-      "you've skipped {words.plurals(@last)} most."
-    }
+    "Over {history.washes} washes, you've skipped {what_was_skipped(history.skips)}."
     if history.best_ms is some(ms) { " Your best time is {words.time(Duration.from_ms(ms))}." }
   </p>
 }
