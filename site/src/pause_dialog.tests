@@ -40,3 +40,10 @@ test "starting over goes back to a first heap, with nothing left of the old one"
   expect tab.is_visible("Heap 1 of 5 · 12 socks") and clock(tab) == "0.0 s"
   expect tab.count(css(".ring")) == 0 and tab.count(css(".pair")) == 0
 }
+
+test "P lists the other keys in half of a laptop's screen" {
+  tab = start_wash()
+  tab.resize(683, 700)
+  tab.press("p")
+  expect tab.has_text(css("dialog"), "Ask for a hint")
+}
