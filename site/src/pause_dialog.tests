@@ -1,4 +1,4 @@
-import test_tabs { css, wait }
+import test_tabs { css, open_blank_tab, wait }
 import ./player { clock, fall_for, read_heap, sock, solve, start_wash, tap }
 
 with test_tabs
@@ -41,9 +41,21 @@ test "starting over goes back to a first heap, with nothing left of the old one"
   expect tab.count(css(".ring")) == 0 and tab.count(css(".pair")) == 0
 }
 
-test "P lists the other keys in half of a laptop's screen" {
+test "a pause lists every key, in a window of any size" {
+  (width, height) = each((320, 568), (640, 400), (683, 700), (1280, 800))
   tab = start_wash()
-  tab.resize(683, 700)
+  tab.resize(width, height)
   tab.press("p")
-  expect tab.has_text(css("dialog"), "Ask for a hint")
+  expect tab.has_text(css("dialog"), "The arrow keys")
+  expect commands.all.all(command => tab.has_text(css("dialog"), command.label))
+}
+
+test "a phone is spared the list of keys" {
+  tab = open_blank_tab()
+  tab.add_touch_screen()
+  tab.resize(390, 720)
+  tab.visit("/")
+  tab.click("Start the wash")
+  tab.click("Pause")
+  expect not tab.has_text(css("dialog"), "The arrow keys")
 }
