@@ -8,7 +8,7 @@ pub view PauseDialog() {
     <div class="stack">
       <h2>"Paused"</h2>
       <p>"The clock has stopped, and the lid is on the basket."</p>
-      <div class="stack wide-only">
+      <div class="stack keys">
         <p>"The arrow keys go from sock to sock, and Enter or Space picks one up."</p>
         <shortcuts.Sheet commands={commands.all}/>
       </div>
