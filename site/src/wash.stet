@@ -50,6 +50,10 @@ pub fn Wash.hunts(self) -> List<Hunt> { @earlier + [@hunt] }
 pub fn Wash.pairs(self) -> List<Sock> {
   // The pair that's still being looked for isn't given away.
   claim result.size == @earlier.size + if @hunt.is_solved { 1 } else { 0 }
+  claim every i, sock in result {
+    spec heap = (@earlier + [@hunt])[i].heap
+    sock == heap.socks[heap.puppet]
+  }
 
   @hunts().filter(hunt => hunt.is_solved).map(hunt => hunt.puppet())
 }
