@@ -105,3 +105,14 @@ test "a double click on a sock counts as one tap" {
   tab.double_click(css("#sock-11 .toe"))
   expect tab.attribute(sock(11), "aria-pressed") == "true"
 }
+
+test "the time since the clock's last tick is counted when the pair is found" {
+  tab = start_wash()
+  wait(60ms)
+  tab.click("Pause")
+  tab.click("Keep looking")
+  wait(60ms)
+  expect clock(tab) == "0.0 s"
+  solve(tab)
+  expect clock(tab) == "0.1 s"
+}

@@ -54,3 +54,11 @@ test "even the hardest recipes are found so often that giving up is out of the q
 
   expect (1.0 - F64(found) / 24.0).pow(F64(most_attempts)) < 1e-20
 }
+
+// `knit` would quietly try again after a wrong answer, so a slip in the running counts could hide.
+test "whatever the search finds is a heap, with the near twins that were wanted" (seed: u32) {
+  var rng = random.new(seed)
+  wanted = Tally { cuff: 3, heel: 1, toe: 7, pattern: 2 }
+  socks = search(18, wanted, edit rng) else return
+  expect Heap.of(socks)?.near_twins() == wanted
+}
