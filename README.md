@@ -11,15 +11,25 @@ It's written in Stet, whose pages are experimental. It has been tried only in Ch
     stet prove          # proves the claims
     stet release        # writes the site to site/dist
 
+## Questions for the owner
+
+The spec doesn't settle these. Each says what the page does today, and what it could do instead.
+
+1. **Should the true pair have near twins as often as other socks do?** It blends in by its colors, as the spec asks, but a near twin of the pair counts twice. So where a heap has just one near twin of some kind, neither of those socks is the puppet. In the first heap of a first wash the pair never has a near twin, though two thirds of the other socks do, so a player who knows that can cross off every near miss. Counting the pair as one sock would mend that, and would change every recipe.
+2. **Does "the next heap" reach into the next wash?** A new wash goes back to 12 socks, which can't hold many near twins. It has two for each feature that was skipped in the last heap in which the player matched two socks, rightly or not, and one for each of the others. So skipping toes in a fifth heap with 17 toe twins leads to a heap with 2. The promise could hold only within a wash, as now, or a new wash could start larger.
+3. **Does "more near twins" count pairs or socks?** It counts pairs. Three socks can make three pairs, so after about one in 17 heaps with a skip, no more socks than before have a near twin of some skipped kind. The search could be asked for more of both.
+4. **Should the report allow for luck?** It names the features with the most skips, however few, and a skip brings more chances to skip the same thing. A simulated player who fell for a tenth of all near twins, of every kind alike, was told of one weak feature in about four washes of five. It could rank by skips for each near twin that was dealt, and say when there are too few to tell. Until then, take it as a game and not as an eye test.
+5. **Should a wash that's under way be kept?** A reload loses it, and so does Start over, which doesn't ask first. It could be saved, and come back paused.
+
 ## The rules that it keeps
 
 | Rule | Proved | Only tested |
 |-|-|-|
 | **There's one true pair.** | In every heap, exactly two socks share all four features. Tapping those two wins, and nothing else does. Socks that differ in a feature get different yarns or patterns for it. | That each sock is drawn with its own colors and pattern, that those lie on that sock, and that they show against its wool. |
-| **The pair doesn't stand out.** | Each color of cuff, heel and toe, and each pattern, is on exactly a third of a heap's socks. Until a hint or the find, any sock can be picked up. | That over many heaps the pair has no favorite color, pattern, layer, place or side up. That until a hint or the find, the page treats them like any other socks, and the puppet shows nothing of itself. |
-| **No overlap hides a feature.** | Each sock has 14 discs for its body, and four for its features. No body disc touches a feature disc of a sock below it. | That the discs hold the sock, and its cuff, heel, toe and the pattern on its foot. That the page draws those shapes, in that order. |
+| **The pair doesn't stand out.** | Each color of cuff, heel and toe, and each pattern, is on exactly a third of a heap's socks. Until a hint or the find, any sock can be picked up, and the clothesline has only the earlier heaps' pairs. | That over many heaps the pair has no favorite color, pattern, layer, place or side up. That until a hint or the find, the page treats them like any other socks, and the puppet shows nothing of itself. |
+| **No overlap hides a feature.** | Each sock has 14 discs for its body, and four for its features. No body disc touches a feature disc of a sock below it. | That the discs hold the sock, and its cuff, heel, toe and the pattern on its foot. That the page draws those shapes, in that order, and that a tap goes to the sock that shows there. |
 | **Socks lie bent or flipped, and no two washes are alike.** | | All of it. |
-| **False matches shape the next heap.** | A false match counts a skip for just the features that differ. The wash's next heap has more near twins in each feature that was skipped, and just as many in any other. If none was, it has more in all four. Near twins are counted from the socks themselves. | That the last heap's skips are saved, and reach the next wash. |
+| **False matches shape the next heap.** | A false match counts a skip for just the features that differ. The wash's next heap has more near twins in each feature that was skipped, and just as many in any other. If none was, it has more in all four. Near twins are counted in pairs, from the socks themselves. | That the last heap's skips are saved, and reach the next wash. That the puppet's promise about the next heap is kept. |
 | **Hints are honest.** | There are two, which rule out just the socks with another pattern, and then those with another cuff. So they never rule out the pair. Apart from its cost, a hint changes nothing else, except that a sock that it rules out is put down. | What the puppet says and shows, and which socks fade. |
 | **A wash keeps its score.** | Its heaps have 12, 15, 18, 21 and 24 socks, and each has to be solved before the next. A tap, a hint or passing time moves no sock, and changes no earlier heap. Time that passes is added until the pair is found. The wash's skips and false matches are the sums of its heaps'. | Reading the clock, pausing, the penalties, and adding up the times. |
 | **The report names the right features.** | The features that it picks are those with the most skips, and its bars are in order. | The wording, and all else that the page shows. |
@@ -29,14 +39,14 @@ It's written in Stet, whose pages are experimental. It has been tried only in Ch
 - **The proofs end at `Wash`,** whose methods the page calls. They don't cover the state in `game` or any view. `model.tests` plays the page at random beside a plain model of taps, hints, pauses and the clock, and `steering.tests` has the arrows reach every sock.
 - **A random search proposes each heap and each place in the pile,** and the rules are checked on every deal. What's proved is that nothing gets past those checks, and not that the searches succeed or end. A test knits every recipe that a player can reach, apart from those that only swap the features around. Another shows that the hardest are found so often that giving up, which would stop the deal with an error, is out of the question.
 - **The tests read the page's markup, and not its pixels.** They check that sock_view.css can't repaint a sock's parts, but another style sheet could. `giveaways.tests` compares the pair with other socks by a list of attributes, so one that isn't listed would get past it.
-- **The pair blends in by its colors, and not by its near twins.** A near twin of the pair counts twice, so in a heap with just one pair of toe twins, say, neither of those is the puppet.
+- **No test makes the second half of a double click land on another sock,** since a test can't send one. It's meant to count as a tap.
 
 ## What the brief left open
 
 - Each heap has four more near twins than the last. They're shared among the features that were skipped, or among all four if none was.
-- A new wash goes back to 12 socks, which can't hold many near twins. It has two for each feature that was skipped in the last heap in which the player matched two socks, rightly or not, and one for each of the others.
-- The report ranks features by their skips. Since a skip brings more chances to skip the same thing, it exaggerates, so take it as a game and not as an eye test.
-- The best time, the skips and the sound setting are kept in the browser. A wash that's under way doesn't outlast a reload.
+- The best time, the skips and the sound setting are kept in the browser. A saved history that can't be read, or has an impossible number, is set aside and starts afresh.
+- A key that's held down acts once, and a double click on a sock is one tap.
+- A heap is laid out for the window that it's dealt in. If the window changes shape, the socks shrink to fit and don't move.
 
 ## The code
 
