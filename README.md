@@ -11,15 +11,13 @@ It's written in Stet, whose pages are experimental. It has been tried only in Ch
     stet prove          # proves the claims
     stet release        # writes the site to site/dist
 
-## Questions for the owner
+## What the owner has decided
 
-The spec doesn't settle these. Each says what the page does today, and what it could do instead.
-
-1. **Should the true pair have near twins as often as other socks do?** It blends in by its colors, as the spec asks, but a near twin of the pair counts twice. So where a heap has just one near twin of some kind, neither of those socks is the puppet. In the first heap of a first wash the pair never has a near twin, though two thirds of the other socks do, so a player who knows that can cross off every near miss. The search could count the pair as one sock, which would change every recipe.
-2. **Does "the next heap" reach into the next wash?** A new wash goes back to 12 socks, which can't hold many near twins. It has two for each feature that was skipped in the last heap in which the player matched two socks, rightly or not, and one for each of the others. So skipping toes in a fifth heap with 17 toe twins leads to a heap with 2. The promise could hold only within a wash, as now, or a new wash could start larger.
-3. **Does "more near twins" count pairs or socks?** It counts pairs. Three socks can make three pairs, so after about one in 17 heaps with a skip, no more socks than before have a near twin of some skipped kind. The search could be asked for more of both.
-4. **Should the report allow for luck?** It names the features with the most skips, however few, and a skip brings more chances to skip the same thing. A simulated player who fell for a tenth of all near twins, of every kind alike, was told of one weak feature in about four washes of five. It could rank by skips for each near twin that was dealt, and say when there are too few to tell. Until then, take it as a game and not as an eye test.
-5. **Should a wash that's under way be kept?** A reload loses it, and so does Start over, which doesn't ask first. It could be saved, and come back paused.
+- **More near twins are promised only within a wash.** A new wash goes back to 12 socks. It has two near twins for each feature that was skipped in the last heap in which the player matched two socks, rightly or not, and one for each of the others. So skipping toes in a fifth heap with 17 toe twins leads to a heap with 2.
+- **Near twins are counted in pairs, and not in socks.** Three socks can make three pairs, so more near twins needn't mean more socks that have one.
+- **The report ranks features by their skips, and doesn't allow for luck.** It names those with the most, however few, and a skip brings more chances to skip the same thing. A simulated player who fell for a tenth of all near twins, of every kind alike, was told of one weak feature in about four washes of five. So take it as a game and not as an eye test.
+- **A reload or Start over ends the wash,** and neither asks first.
+- **The notice that storage is full stays until it's dismissed,** and may cover part of a small window until then.
 
 ## The rules that it keeps
 
