@@ -31,18 +31,28 @@ fn in_order(recipe: Recipe) -> Recipe {
   Recipe { ..recipe, near_twins: Tally.by(feature => counts[Int(feature)]) }
 }
 
-test "every recipe that a player can reach can be knitted" {
-  set_time_limit(120s)
+// Every recipe that a player can be dealt once she has cleared this many heaps of a wash.
+pub fn reachable_recipes(cleared: Int) -> Set<Recipe> {
   ways = every_way_to_play()
-  var rng = random.new(1)
   var recipes = Set.of(ways.map(skips => in_order(Recipe.first(skips))))
-  for _ in 0..heaps_per_wash {
+  for _ in 0..cleared {
     var following = Set<Recipe>()
     for recipe in recipes {
-      expect knit(recipe.size, recipe.near_twins, edit rng) is not none
       for skips in ways { following.add(in_order(recipe.next(skips))) }
     }
 
     recipes = following
+  }
+
+  recipes
+}
+
+test "every recipe that a player can reach can be knitted" {
+  set_time_limit(120s)
+  var rng = random.new(1)
+  for cleared in 0..heaps_per_wash {
+    for recipe in reachable_recipes(cleared) {
+      expect knit(recipe.size, recipe.near_twins, edit rng) is not none
+    }
   }
 }
