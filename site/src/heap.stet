@@ -53,8 +53,13 @@ fn is_even(socks: [Sock]) -> Bool {
   })
 }
 
+// How many near twins a heap has in this feature. Its true pair counts as one sock.
+pub spec fn near_twin_pairs(heap: Heap, feature: Feature) -> Int {
+  pairs_among(heap.socks[..heap.twin] + heap.socks[heap.twin + 1..], feature)
+}
+
 // How many ways there are to choose two socks that differ in this feature, and in no other.
-pub spec fn near_twin_pairs(socks: [Sock], feature: Feature) -> Int {
+spec fn pairs_among(socks: [Sock], feature: Feature) -> Int {
   range_list(0, socks.size).sum(later => {
     socks[..later].count(earlier => differ_only_in(earlier, socks[later], feature))
   })
@@ -62,13 +67,14 @@ pub spec fn near_twin_pairs(socks: [Sock], feature: Feature) -> Int {
 
 // How many pairs of socks differ in just the cuff, how many in just the heel, and so on.
 pub fn Heap.near_twins(self) -> Tally {
-  claim every feature: Feature { result.at(feature) == near_twin_pairs(@socks, feature) }
+  claim every feature: Feature { result.at(feature) == near_twin_pairs(self, feature) }
 
-  Tally.by(feature => count_near_twins(@socks, feature))
+  without_twin = @socks[..@twin] + @socks[@twin + 1..]
+  Tally.by(feature => count_near_twins(without_twin, feature))
 }
 
 fn count_near_twins(socks: [Sock], feature: Feature) -> Int {
-  claim result == near_twin_pairs(socks, feature)
+  claim result == pairs_among(socks, feature)
 
   var pairs = 0
   for later, sock in socks {

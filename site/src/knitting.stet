@@ -8,7 +8,7 @@ import ./heap { Heap }
 import ./sock { Feature, Sock, Style, style_count }
 import ./tally { Tally }
 
-const most_attempts = 200
+const most_attempts = 400
 const trades_per_attempt = 4_000
 
 // Returns none if it gives up.
@@ -61,7 +61,7 @@ fn even_socks(size: Size, edit rng: Rng) -> List<Sock> {
 }
 
 // Socks, with running counts of their exact pairs and near twins, which make a trade quick to
-// judge.
+// judge. Socks that match exactly count as one among the near twins.
 type Draft {
   socks: List<Sock>,
   // How many socks there are of each kind, by `kind_of`.
@@ -116,11 +116,20 @@ fn Draft.count_out(edit self, sock: Sock) {
 }
 
 fn Draft.count_pairs_with(edit self, sock: Sock, sign: Int) {
-  @exact_pairs += sign * @census[kind_of(sock)]
+  matches = @census[kind_of(sock)]
+  @exact_pairs += sign * matches
+  if matches > 0 { return }
   for feature in Feature.all {
-    for step in 1..style_count {
-      other = sock.restyled(feature, Style((sock.style(feature) + step) % style_count))
-      @near_twins[Int(feature)] += sign * @census[kind_of(other)]
-    }
+    @near_twins[Int(feature)] += sign * @near_twins_of(sock, feature)
   }
+}
+
+fn Draft.near_twins_of(self, sock: Sock, feature: Feature) -> Int {
+  var kinds = 0
+  for step in 1..style_count {
+    other = sock.restyled(feature, Style((sock.style(feature) + step) % style_count))
+    if @census[kind_of(other)] > 0 { kinds += 1 }
+  }
+
+  kinds
 }

@@ -1,3 +1,4 @@
+import ./samples { one_of_each }
 import ./sock { differences }
 
 // This counts the slow way, and shares nothing with the search.
@@ -15,7 +16,8 @@ test "a heap has the near twins that were asked for" (seed: u32) {
   heap = knit(15, Tally { cuff: 1, heel: 2, toe: 5, pattern: 1 }, edit rng) else panic("gave up")
   expect heap.socks.size == 15
   expect pairs_that_differ_in(heap.socks, []) == 1
-  expect Feature.all.map(feature => pairs_that_differ_in(heap.socks, [feature])) == [1, 2, 5, 1]
+  kinds = one_of_each(heap.socks)
+  expect Feature.all.map(feature => pairs_that_differ_in(kinds, [feature])) == [1, 2, 5, 1]
 }
 
 test "the search gives up on a heap that can't exist" {
@@ -42,7 +44,7 @@ test "over many heaps, the true pair has no favorite style and no favorite place
 }
 
 // A heap that can't be knitted would stop the wash, and one lucky seed doesn't show how likely that
-// is. These are the hardest recipes that a player can reach, where about 60% of searches succeed.
+// is. These are the hardest recipes that a player can reach, where about 30% of searches succeed.
 test "even the hardest recipes are found so often that giving up is out of the question" {
   set_time_limit(60s)
   (skipped, others) = (each(Feature.all), each(1, 2))

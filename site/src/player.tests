@@ -2,6 +2,7 @@
 import test_tabs { BrowserTab, css, open_tab, wait }
 import ./geometry { Point }
 import ./loads { Yarn }
+import ./samples { one_of_each }
 
 pub const parts: List<Text> = ["cuff", "heel", "toe", "pattern"]
 
@@ -38,7 +39,7 @@ pub fn pairs_differing_in(heap: [List<Text>], wanted: [Text]) -> List<(Int, Int)
 }
 
 pub fn near_twin_counts(tab: BrowserTab) -> List<Int> {
-  heap = read_heap(tab)
+  heap = one_of_each(read_heap(tab))
   parts.map(part => Int(pairs_differing_in(heap, [part]).size))
 }
 

@@ -37,8 +37,8 @@ pub view ReportScreen(wash: Wash) {
     <section class="panel">
       <h2>"How the laundry fought back"</h2>
       <p class="muted">
-        "Near twins are two socks that differ in just one feature. Each heap had more of the kinds "
-        "that you'd skipped in the one before."
+        "Near twins are two socks that differ in just one feature, with the true pair counted as "
+        "one sock. Each heap had more of the kinds that you'd skipped in the one before."
       </p>
       <HeapTable hunts={wash.hunts()}/>
     </section>

@@ -1,5 +1,8 @@
-import test_tabs { css }
-import ./player { clock, finish_wash, near_twin_counts, parts, start_wash }
+import test_tabs { BrowserTab, css }
+import ./player {
+  clock, find_pair, finish_wash, near_twin_counts, pairs_differing_in, parts, read_heap, solve,
+  start_wash, tap,
+}
 
 with test_tabs
 
@@ -33,6 +36,41 @@ test "the table keeps cuffs and patterns apart, and the ring is where its label 
     expect tab.attribute(css(".worst line"), end)?.to_float()
       == tab.attribute(css(".ring circle:first-child"), center)?.to_float()
   }
+}
+
+// Starts over until the true pair has red toes, and another sock is the same but for its navy toe.
+// Returns the position of that sock.
+fn deal_navy_toed_decoy(tab: BrowserTab) -> Int {
+  for _ in 0..300 {
+    heap = read_heap(tab)
+    pair = heap[pairs_differing_in(heap, [])[0].0]
+    decoy = heap.find([pair[0], pair[1], "navy", pair[3]])
+    if pair[2] == "red" and decoy is some(at) { return at }
+    tab.click("Pause")
+    tab.click("Start over")
+  }
+
+  panic("the true pair never has such a near twin")
+}
+
+test "a near twin of the true pair is counted once, in the heap, the skips and the table" {
+  set_time_limit(120s)
+  tab = start_wash()
+  tap(tab, deal_navy_toed_decoy(tab))
+  tap(tab, find_pair(tab, []).1)
+  expect near_twin_counts(tab) == [1, 1, 1, 1] and clock(tab) == "3.0 s"
+  expect tab.texts(css(".so-far strong"))[0] == "toes"
+  expect tab.texts(css(".so-far .count")) == ["1 skip", "0 skips", "0 skips", "0 skips"]
+  solve(tab)
+  tab.click("Next heap")
+  expect near_twin_counts(tab) == [1, 1, 5, 1]
+  for _ in 0..4 {
+    solve(tab)
+    tab.click(css(".step"))
+  }
+
+  rows = tab.texts(css("tbody td")).chunks(7).map(row => row[1..5].join(" "))
+  expect rows[..2] == ["1 1 1 1", "1 1 5 1"]
 }
 
 test "a wash with no false matches blames no feature" {

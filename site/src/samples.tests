@@ -9,3 +9,13 @@ pub fn socks_of(codes: Str) -> List<Sock> {
     Sock { cuff, heel, toe, pattern }
   })
 }
+
+// These socks, with any that match exactly counted as one.
+pub fn one_of_each<T: Equal + Copy>(socks: [T]) -> List<T> {
+  var kinds = List<T>()
+  for sock in socks {
+    if not kinds.has(sock) { kinds.push(sock) }
+  }
+
+  kinds
+}

@@ -1,6 +1,7 @@
 import random
 import test_tabs { BrowserTab, css }
 import ./player { ask_for_hint, fall_for, find_pair, read_heap, solve, start_wash, tap, yarns }
+import ./samples { one_of_each }
 import ./sock { Sock, differences }
 import ./tally { Tally }
 
@@ -63,7 +64,8 @@ test "the puppet that's found wears its twin's pattern" {
 
 // How many there are in a heap of what the puppet has promised more of.
 fn promised(said: Str, socks: [Sock], feature: Feature) -> Int {
-  twins = socks.map(one => socks.count(other => differences(one, other) == [feature]))
+  kinds = one_of_each(socks)
+  twins = kinds.map(one => kinds.count(other => differences(one, other) == [feature]))
   if said.contains("more socks") { return twins.count(count => count > 0) }
   expect said.contains("more near twins")
   twins.sum(count => count) / 2

@@ -21,7 +21,7 @@ pub type Wash { pub readonly earlier: List<Hunt>, pub readonly hunt: Hunt, pub r
 pub fn Wash.new(skips: Tally, aspect: F64, edit rng: Rng) -> Wash {
   claim result.earlier.is_empty() and is_untouched(result.hunt)
   claim every feature: Feature {
-    near_twin_pairs(result.hunt.heap.socks, feature) == if skips.at(feature) > 0 { 2 } else { 1 }
+    near_twin_pairs(result.hunt.heap, feature) == if skips.at(feature) > 0 { 2 } else { 1 }
   }
 
   deal([], Recipe.first(skips), aspect, edit rng)
@@ -95,8 +95,7 @@ pub fn Wash.with_next_heap(self, aspect: F64, edit rng: Rng) -> Wash? {
   spec is_flawless = every feature: Feature { @hunt.skips.at(feature) <= 0 }
   claim if result is some(next) {
     every feature: Feature {
-      spec added =
-        near_twin_pairs(next.hunt.heap.socks, feature) - near_twin_pairs(@hunt.heap.socks, feature)
+      spec added = near_twin_pairs(next.hunt.heap, feature) - near_twin_pairs(@hunt.heap, feature)
       if is_flawless or @hunt.skips.at(feature) > 0 { added > 0 } else { added == 0 }
     }
   }
