@@ -13,6 +13,7 @@ It's written in Stet, whose pages are experimental. It has been tried only in Ch
 
 ## What the owner has decided
 
+- **Having a near twin, or having none, is no useful clue to the true pair.** In each recipe, the share of true pairs that have one is within 15 percentage points of the share of other socks that do. The true pair counts as one sock wherever near twins are counted, and as two for colors and patterns.
 - **More near twins are promised only within a wash.** A new wash goes back to 12 socks. It has two near twins for each feature that was skipped in the last heap in which the player matched two socks, rightly or not, and one for each of the others. So skipping toes in a fifth heap with 17 toe twins leads to a heap with 2.
 - **Near twins are counted in pairs, and not in socks.** Three socks can make three pairs, so more near twins needn't mean more socks that have one.
 - **The report ranks features by their skips, and doesn't allow for luck.** It names those with the most, however few, and a skip brings more chances to skip the same thing. A simulated player who fell for a tenth of all near twins, of every kind alike, was told of one weak feature in about four washes of five. So take it as a game and not as an eye test.
@@ -24,10 +25,10 @@ It's written in Stet, whose pages are experimental. It has been tried only in Ch
 | Rule | Proved | Only tested |
 |-|-|-|
 | **There's one true pair.** | In every heap, exactly two socks share all four features. Tapping those two wins, and nothing else does. Socks that differ in a feature get different yarns or patterns for it. | That each sock is drawn with its own colors and pattern, that those lie on that sock, and that they show against its wool. |
-| **The pair doesn't stand out.** | Each color of cuff, heel and toe, and each pattern, is on exactly a third of a heap's socks. Until a hint or the find, any sock can be picked up, and the clothesline has only the earlier heaps' pairs. | That over many heaps the pair has no favorite color, pattern, layer, place or side up. That until a hint or the find, the page treats them like any other socks, and the puppet shows nothing of itself. |
+| **The pair doesn't stand out.** | Each color of cuff, heel and toe, and each pattern, is on exactly a third of a heap's socks. Until a hint or the find, any sock can be picked up, and the clothesline has only the earlier heaps' pairs. | That over many heaps the pair has no favorite color, pattern, layer, place or side up. That in every recipe that a player can reach, it has a near twin as often as other socks do, to within 15 percentage points. That until a hint or the find, the page treats them like any other socks, and the puppet shows nothing of itself. |
 | **No overlap hides a feature.** | Each sock has 14 discs for its body, and four for its features. No body disc touches a feature disc of a sock below it. | That the discs hold the sock, and its cuff, heel, toe and the pattern on its foot. That the page draws those shapes, in that order, and that a tap goes to the sock that shows there. |
 | **Socks lie bent or flipped, and no two washes are alike.** | | All of it. |
-| **False matches shape the next heap.** | A false match counts a skip for just the features that differ. The wash's next heap has more near twins in each feature that was skipped, and just as many in any other. If none was, it has more in all four. Near twins are counted in pairs, from the socks themselves. | That the last heap's skips are saved, and reach the next wash. That the puppet's promise about the next heap is kept. |
+| **False matches shape the next heap.** | A false match counts a skip for just the features that differ. The wash's next heap has more near twins in each feature that was skipped, and just as many in any other. If none was, it has more in all four. Near twins are counted in pairs, from the socks themselves, with the true pair as one sock. | That the last heap's skips are saved, and reach the next wash. That the puppet's promise about the next heap is kept. |
 | **Hints are honest.** | There are two, which rule out just the socks with another pattern, and then those with another cuff. So they never rule out the pair. Apart from its cost, a hint changes nothing else, except that a sock that it rules out is put down. | What the puppet says and shows, and which socks fade. |
 | **A wash keeps its score.** | Its heaps have 12, 15, 18, 21 and 24 socks, and each has to be solved before the next. A tap, a hint or passing time moves no sock, and changes no earlier heap. Time that passes is added until the pair is found. The wash's skips and false matches are the sums of its heaps'. | Reading the clock, pausing, the penalties, and adding up the times. |
 | **The report names the right features.** | The features that it picks are those with the most skips, and its bars are in order. | The wording, and all else that the page shows. |

@@ -51,16 +51,23 @@ test "even the hardest recipes are found so often that giving up is out of the q
   wanted = Tally.by(feature => if feature == skipped { 18 } else { others })
   var rng = random.new(1), found = 0
   for _ in 0..24 {
-    if search(24, wanted, edit rng) is not none { found += 1 }
+    if search(Goal { size: 24, near_twins: wanted }, edit rng) is not none { found += 1 }
   }
 
   expect (1.0 - F64(found) / 24.0).pow(F64(most_attempts)) < 1e-20
 }
 
 // `knit` would quietly try again after a wrong answer, so a slip in the running counts could hide.
-test "whatever the search finds is a heap, with the near twins that were wanted" (seed: u32) {
+test "whatever the search finds is a heap, with the near twins that were wanted" (
+  seed: u32,
+  pair_has_near_twin: Bool?,
+) {
   var rng = random.new(seed)
   wanted = Tally { cuff: 3, heel: 1, toe: 7, pattern: 2 }
-  socks = search(18, wanted, edit rng) else return
-  expect Heap.of(socks)?.near_twins() == wanted
+  socks = search(Goal { size: 18, near_twins: wanted, pair_has_near_twin }, edit rng) else return
+  heap = Heap.of(socks) else panic("not a heap")
+  expect heap.near_twins() == wanted
+  if pair_has_near_twin is some(has_one) {
+    expect socks.any(sock => differences(sock, socks[heap.puppet]).size == 1) == has_one
+  }
 }
