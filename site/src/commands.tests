@@ -106,3 +106,13 @@ test "a key that's held down does just what one press of it does, wherever the f
 
   expect after_holding(key, control, 3) == after_holding(key, control, 0)
 }
+
+test "after a click on Hint, Right and Enter pick up a sock and don't buy another hint" {
+  tab = start_in_real_browser()
+  tab.click("Hint (+10 s)")
+  wait(1s)
+  tab.press("right")
+  tab.press("enter")
+  expect clock(tab) == "12.0 s" and tab.is_enabled("Hint (+10 s)")
+  expect tab.count(css(".sock[aria-pressed=true]:not(.faded)")) == 1
+}
