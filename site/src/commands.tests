@@ -1,5 +1,5 @@
 import test_tabs { BrowserTab, css, wait }
-import ./player { clock, find_pair, sock, start_wash }
+import ./player { ask_for_hint, clock, find_pair, sock, solve, start_wash }
 
 with test_tabs
 
@@ -115,4 +115,104 @@ test "after a click on Hint, Right and Enter pick up a sock and don't buy anothe
   tab.press("enter")
   expect clock(tab) == "12.0 s" and tab.is_enabled("Hint (+10 s)")
   expect tab.count(css(".sock[aria-pressed=true]:not(.faded)")) == 1
+}
+
+const arrows: List<Text> = ["left", "right", "up", "down"]
+
+fn is_on_live_sock(tab: BrowserTab) -> Bool { tab.count(css(".sock:not(.faded):focus")) == 1 }
+
+// Takes the focus off the socks, and changes nothing in the heap.
+fn leave_socks(tab: BrowserTab, way: Str) {
+  match way {
+    "Sound" => tab.click("Sound")
+    "the puppet's words" => tab.click(css(".bubble span"))
+    "the clock" => tab.click(css(".clock"))
+    "bare linen" => {
+      tab.point_at(css(".sheet"), 15.0, 300.0)
+      tab.pointer_down()
+      tab.pointer_up()
+    }
+    else => tab.focus(way)
+  }
+}
+
+test "wherever the focus is off the socks, an arrow goes where it would in a new heap" {
+  set_time_limit(120s)
+  tab = start_in_real_browser()
+  for _ in 0..each(0..=2) { ask_for_hint(tab) }
+
+  for arrow in arrows {
+    // A pause leaves the heap as if it were new, with no sock that has had the focus.
+    tab.click("Pause")
+    tab.click("Keep looking")
+    wait(1s)
+    tab.press_in("The heap", arrow)
+    expect is_on_live_sock(tab)
+    first = focused_sock(tab)
+    for way in ["Sound", "Pause", "the puppet's words", "the clock", "bare linen"] {
+      leave_socks(tab, way)
+      expect focused_sock(tab) is none
+      tab.press(arrow)
+      expect focused_sock(tab) == first
+    }
+  }
+}
+
+test "an arrow reaches a sock after a second hint has disabled its button" {
+  tab = start_in_real_browser()
+  for _ in 0..2 { ask_for_hint(tab) }
+
+  expect tab.is_disabled("Hint (+10 s)")
+  tab.press(each(arrows))
+  expect is_on_live_sock(tab)
+}
+
+// Two hints leave so few socks that there's often none in the arrow's direction.
+test "an arrow reaches a sock that isn't faded, from the middle or from any sock" {
+  set_time_limit(120s)
+  tab = start_wash()
+  for _ in 0..5 {
+    for _ in 0..2 { ask_for_hint(tab) }
+
+    for start in [css(".heap")] + List.filled_by(Size(tab.count(css(".sock"))), at => sock(at)) {
+      for arrow in arrows {
+        tab.press_in(start, arrow)
+        expect is_on_live_sock(tab)
+      }
+    }
+
+    solve(tab)
+    tab.click(css(".step"))
+  }
+}
+
+test "the arrows move nothing in a pause, or once the pair is found" {
+  tab = start_in_real_browser()
+  (first, second) = find_pair(tab, [])
+  tab.click("Pause")
+  for arrow in arrows {
+    tab.press(arrow)
+    expect tab.is_focused("Keep looking")
+  }
+
+  tab.click("Keep looking")
+  solve(tab)
+  expect tab.is_focused("Next heap")
+  for start in ["Next heap", "Sound", "The heap", sock(first), sock(second)] {
+    for arrow in arrows {
+      tab.press_in(start, arrow)
+      expect tab.is_focused(start)
+    }
+  }
+}
+
+test "an arrow that's held down goes on from sock to sock" {
+  tab = start_wash()
+  for _ in 0..12 { tab.press("left") }
+
+  tab.key_down("right")
+  first = focused_sock(tab)
+  tab.key_repeat("right")
+  tab.key_up("right")
+  expect is_on_live_sock(tab) and focused_sock(tab) != first
 }
