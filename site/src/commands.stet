@@ -1,7 +1,9 @@
-// The keyboard's shortcuts.
+// The keys that work wherever the focus is.
 import widgets/shortcuts
 import ./game
+import ./heap_view
 import ./sound
+import ./steering { direction_of, next_sock }
 
 pub type Command = put_down | hint | pause | sound
 
@@ -16,6 +18,7 @@ var listener = shortcuts.Listener()
 
 pub fn press(event: KeyEvent) {
   if game.stage != :playing { return }
+  steer(event)
 
   // A key that's held down mustn't spend both hints, or press the button that a find has focused.
   if event.repeat {
@@ -30,4 +33,13 @@ pub fn press(event: KeyEvent) {
     :pause => game.pause()
     :sound => sound.toggle()
   }
+}
+
+// An arrow goes to a sock for as long as the heap is being searched, and repeats if it's held down.
+fn steer(event: KeyEvent) {
+  direction = direction_of(event.key) else return
+  wash = game.wash else return
+  at = next_sock(wash, heap_view.focused_sock(), direction) else return
+  event.prevent_default()
+  heap_view.focus_sock(at)
 }

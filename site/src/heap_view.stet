@@ -1,6 +1,5 @@
 // The heap, in which each sock is a button.
 import ./game
-import ./geometry { Point }
 import ./hunt { FalseMatch, Hunt }
 import ./loads { Load }
 import ./outlines
@@ -8,7 +7,6 @@ import ./pile { Pile }
 import ./pose { Pose, Spot, toe_start }
 import ./puppet { Eye }
 import ./sock_view { Drawing, Ring, path_of }
-import ./steering { direction_of, next_place }
 
 const margin = 8
 
@@ -17,23 +15,12 @@ pub view HeapOfSocks(hunt: Hunt, pile: Pile, load: Load) {
   live width = @bounds.right - @bounds.left + 2 * margin
   live height = @bounds.bottom - @bounds.top + 2 * margin
   live false_match: FalseMatch? = if game.news is :false_match(pair) { pair } else { none }
-  var focused: Int? = none
   var clicked: Int? = none
 
   // A double click would otherwise undo itself, or sweep away the rings of a false match.
   fn click(at: Int, click_count: Int) {
     if click_count < 2 or @clicked != at { game.tap(at) }
     @clicked = at
-  }
-
-  // The arrows start from the sock that has the focus, or else from the middle of the heap.
-  fn steer(event: KeyEvent) {
-    direction = direction_of(event.key) else return
-    event.prevent_default()
-    places = List.filled_by(pile.layers.size, at => (Int(at), pile.layers[at].middle().center()))
-    from = if @focused is some(at) { places[at].1 } else { Point {} }
-    choices = places.filter(((at, _)) => hunt.is_candidate(at))
-    if next_place(choices, from, direction) is some(at) { Window.focus("sock-{at}") }
   }
 
   <svg
@@ -43,7 +30,6 @@ pub view HeapOfSocks(hunt: Hunt, pile: Pile, load: Load) {
     aria-label="The heap"
     tabindex="-1"
     autofocus
-    on.keydown={steer(event)}
   >
     // The glow goes under the whole heap, so that it can't hide anything.
     for at, layer in pile.layers key at {
@@ -64,7 +50,6 @@ pub view HeapOfSocks(hunt: Hunt, pile: Pile, load: Load) {
         aria-pressed={hunt.held == at}
         aria-disabled={is_out or hunt.is_solved}
         style.animation-delay="{at * 8}ms"
-        on.focus={@focused = at}
         on.click={click(at, event.click_count)}
         on.keydown.enter.prevent={if not event.repeat { game.tap(at) }}
         on.keydown.space.prevent={if not event.repeat { game.tap(at) }}
@@ -81,6 +66,13 @@ pub view HeapOfSocks(hunt: Hunt, pile: Pile, load: Load) {
     }
   </svg>
 }
+
+// The position of the sock that has the focus, if one does.
+pub fn focused_sock() -> Int? {
+  Window.find(".heap > .sock", "id").find_where(((_, has_focus)) => has_focus)
+}
+
+pub fn focus_sock(at: Int) { Window.focus("sock-{at}") }
 
 // The pair wake up once they've been found.
 view Eyes(pose: Pose) {

@@ -2,6 +2,7 @@
 import colors
 import palette
 import test_tabs { BrowserTab, css, wait }
+import ./geometry { Point }
 import ./player { fall_for, find_pair, parts, read_heap, shapes_of, sock, solve, start_wash, yarns }
 import ./polygons { distance_to_outline, do_overlap, is_inside, is_on, middle, signed_area }
 import ./pose { ankle_end }

@@ -1,5 +1,6 @@
 // Where an arrow key goes in the heap.
-import ./geometry { Point }
+import ./geometry { Point, whole }
+import ./wash { Wash }
 
 pub fn direction_of(key: Str) -> Point? {
   match key {
@@ -11,10 +12,33 @@ pub fn direction_of(key: Str) -> Point? {
   }
 }
 
+// The sock that an arrow leaves the focus on. It starts from the sock that's `focused`, or else
+// from the middle of the heap.
+pub fn next_sock(wash: Wash, focused: Int?, direction: Point) -> Int? {
+  require if focused is some(at) { 0 <= at < wash.pile.layers.size }
+
+  // An arrow always reaches a sock that's in the running, until the pair is found.
+  claim (result is none) == wash.hunt.is_solved
+  claim if result is some(at) {
+    0 <= at < wash.pile.layers.size and wash.hunt.is_candidate(at)
+  }
+
+  if wash.hunt.is_solved { return none }
+  layers = wash.pile.layers
+  places = List.filled_by(layers.size, at => (Int(at), layers[at].middle().center()))
+  from = if focused is some(at) { places[at].1 } else { Point {} }
+  choices = places.filter(((at, _)) => wash.hunt.is_candidate(at))
+  prove choices.has(places[wash.hunt.heap.puppet])
+  if next_place(choices, from, direction) is some(at) { return at }
+
+  // With none ahead, it takes the nearest. That's the focused sock itself, unless it has faded.
+  choices.min_by(((_, place)) => whole((place - from).length()))?.0
+}
+
 // The position of the nearest place that's ahead, by way of the streets of a grid. One that's more
 // ahead than aside comes before any that isn't. So whichever place the player wants, the arrow that
 // points most toward it never takes her further from it, and no place is out of reach.
-pub fn next_place(places: [(Int, Point)], from: Point, direction: Point) -> Int? {
+fn next_place(places: [(Int, Point)], from: Point, direction: Point) -> Int? {
   var best: Int? = none, least = (false, 0.0, 0.0)
   for (at, place) in places {
     step = place - from
