@@ -1,4 +1,4 @@
-import test_tabs { BoundingBox, css, open_blank_tab, wait }
+import test_tabs { BoundingBox, BrowserTab, css, open_blank_tab, wait }
 import ./player { fall_for, find_pair, parts, solve, start_wash }
 
 with test_tabs
@@ -61,6 +61,96 @@ test "zoomed far in, the heap has half of the window each way, and can be cleare
   expect holds(window_of(width, height), tab.bounding_box("Next heap"))
   tab.click("Next heap")
   expect tab.count(css(".sock")) == 15
+}
+
+// The least that's promised, and a spread that has both sides of each size at which the layout
+// changes.
+const widths: List<Int> = [320, 360, 427, 480, 544, 545, 608, 609, 768, 1055, 1056, 2560]
+const heights: List<Int> = [200, 240, 267, 320, 321, 400, 448, 449, 544, 545, 608, 671, 672, 1440]
+
+fn faults_in_layout(tab: BrowserTab, window: BoundingBox) -> List<Text> {
+  var faults = List<Text>()
+  heap = tab.bounding_box(css(".heap"))
+  if heap.width < window.width / 2.0 or heap.height < window.height / 2.0 {
+    faults.push("the heap is small")
+  }
+
+  boxes = tab.bounding_boxes(css("hgroup, .line, .clock, .icon, .heap, .so-far, .bubble, .step"))
+  for i, box in boxes {
+    if not holds(window, box) { faults.push("part {i} is outside") }
+    if boxes[..i].any(other => other.overlaps(box)) { faults.push("part {i} overlaps") }
+  }
+
+  // The puppet leans out of its frame. What's clipped is left out, since its box is larger.
+  drawn = tab.bounding_boxes(css(".bubble, .puppet, .puppet .body > path, .puppet .jaw"))
+  if drawn.any(box => box.overlaps(heap)) { faults.push("the heap is covered") }
+  if tab.overflows_horizontally(css("html, .clock, .step")) { faults.push("something spills") }
+  faults
+}
+
+test "in any window, the heap has half of each side, and the controls are in sight and clear of it" {
+  set_time_limit(5m)
+  tab = start_wash()
+  if each(false, true) {
+    // The last find has the widest button.
+    for _ in 0..4 {
+      solve(tab)
+      tab.click("Next heap")
+    }
+
+    solve(tab)
+  } else {
+    // Twenty false matches put minutes on the clock.
+    for _ in 0..20 { fall_for(tab, parts) }
+  }
+
+  wait(3s)
+  var faults = List<Text>()
+  for width in widths {
+    for height in heights {
+      tab.resize(width, height)
+      for fault in faults_in_layout(tab, window_of(width, height)) {
+        faults.push("{width} by {height}: {fault}")
+      }
+    }
+  }
+
+  expect faults == []
+}
+
+test "in any window, the puppet's longest speech can be read to its end, and the heap stays put" {
+  set_time_limit(5m)
+  (width, height) = each((320, 200), (320, 320), (320, 449), (427, 267), (609, 321), (1280, 200))
+  tab = start_wash()
+  tab.resize(width, height)
+  heap = tab.bounding_box(css(".heap"))
+  fall_for(tab, parts)
+  solve(tab)
+  wait(3s)
+  expect tab.bounding_box(css(".heap")) == heap
+  bubble = tab.bounding_box(css(".bubble"))
+  expect holds(window_of(width, height), bubble)
+  expect holds(bubble, tab.bounding_box(css(".bubble strong")))
+  expect not tab.overflows_horizontally(css(".bubble"))
+  tab.scroll_by(css(".bubble"), 0.0, 1000.0)
+  wait(1s)
+  words = tab.bounding_box(css(".bubble span"))
+  expect words.y + words.height <= bubble.y + bubble.height
+
+  // What it says next is shown from its start.
+  tab.click("Next heap")
+  expect tab.bounding_box(css(".bubble strong")).y >= tab.bounding_box(css(".bubble")).y
+}
+
+test "in a small window, a pause shows both of its buttons" {
+  (width, height) = each((320, 200), (320, 320), (427, 267), (640, 200))
+  tab = start_wash()
+  tab.resize(width, height)
+  tab.click("Pause")
+  wait(1s)
+  dialog = tab.bounding_box(css("dialog"))
+  expect holds(window_of(width, height), dialog)
+  expect tab.bounding_boxes(css("dialog button")).all(button => holds(dialog, button))
 }
 
 test "a wide window keeps count of the skips of the whole wash" {
