@@ -15,6 +15,7 @@ It's written in Stet, whose pages are experimental. It has been tried only in Ch
 
 - **Having a near twin, or having none, is no useful clue to the true pair.** In each recipe, the share of true pairs that have one is within 15 percentage points of the share of other socks that do. The true pair counts as one sock wherever near twins are counted, and as two for colors and patterns.
 - **While a heap is being searched, an arrow goes to a sock wherever the focus is.** It starts from the sock that has the focus, or else from the middle of the heap. If there's no sock ahead that isn't faded, it takes the nearest one, so at the heap's edge it stays put. In a pause, and once the pair is found, the arrows move nothing.
+- **In any window of at least 320 by 200, the heap has half of the width and half of the height, or more.** The clock and the buttons stay inside the window, and nothing covers the heap. A short window has no puppet, and its words scroll wherever they don't fit.
 - **More near twins are promised only within a wash.** A new wash goes back to 12 socks. It has two near twins for each feature that was skipped in the last heap in which the player matched two socks, rightly or not, and one for each of the others. So skipping toes in a fifth heap with 17 toe twins leads to a heap with 2.
 - **Near twins are counted in pairs, and not in socks.** Three socks can make three pairs, so more near twins needn't mean more socks that have one.
 - **The report ranks features by their skips, and doesn't allow for luck.** It names those with the most, however few, and a skip brings more chances to skip the same thing. A simulated player who fell for a tenth of all near twins, of every kind alike, was told of one weak feature in about four washes of five. So take it as a game and not as an eye test.
@@ -32,6 +33,7 @@ It's written in Stet, whose pages are experimental. It has been tried only in Ch
 | **False matches shape the next heap.** | A false match counts a skip for just the features that differ. The wash's next heap has more near twins in each feature that was skipped, and just as many in any other. If none was, it has more in all four. Near twins are counted in pairs, from the socks themselves, with the true pair as one sock. | That the last heap's skips are saved, and reach the next wash. That the puppet's promise about the next heap is kept. |
 | **Hints are honest.** | There are two, which rule out just the socks with another pattern, and then those with another cuff. So they never rule out the pair. Apart from its cost, a hint changes nothing else, except that a sock that it rules out is put down. | What the puppet says and shows, and which socks fade. |
 | **The arrows always reach a sock.** | Until the pair is found, every arrow picks a sock that no hint has ruled out. After that it picks none. | Which sock that is, and that the arrows can reach every one. That the page hears them wherever the focus is, moves the focus to that sock, and ignores them in a pause. |
+| **The heap has room in any window.** | | All of it, in 168 sizes from 320 by 200 up, at the browser's usual font size. |
 | **A wash keeps its score.** | Its heaps have 12, 15, 18, 21 and 24 socks, and each has to be solved before the next. A tap, a hint or passing time moves no sock, and changes no earlier heap. Time that passes is added until the pair is found. The wash's skips and false matches are the sums of its heaps'. | Reading the clock, pausing, the penalties, and adding up the times. |
 | **The report names the right features.** | The features that it picks are those with the most skips, and its bars are in order. | The wording, and all else that the page shows. |
 

@@ -1,4 +1,5 @@
-/* No part's size depends on its words, so the heap never shifts under the player's finger. */
+/* No part's size depends on its words, so the heap never shifts under the player's finger. From 320
+   by 200 up, the other parts leave it at least half of the window's width and half of its height. */
 .play {
   display: grid;
   grid-template:
@@ -86,8 +87,21 @@ aside {
 .bubble {
   grid-area: bubble;
   align-self: end;
+  display: grid;
+  grid-template: minmax(0, 1fr) / minmax(0, 1fr);
+  max-height: calc(100% - 1.1rem);
   margin: 0 0 1.1rem;
+  padding: 0;
   font-size: clamp(0.8rem, 2.3vh, 1.1rem);
+}
+
+.bubble p {
+  align-content: safe center;
+  margin: 0;
+  padding: 0.8em 1em;
+  overflow-y: auto;
+  border-radius: inherit;
+  scrollbar-width: thin;
 }
 
 .bubble strong {
@@ -137,7 +151,7 @@ aside {
     grid-template:
       "header" clamp(3.5rem, 8vh, 6rem)
       "basket" minmax(0, 1fr)
-      "aside" 10rem
+      "aside" min(10rem, 50dvh - 7rem)
       / minmax(0, 1fr);
     padding: 0 0.4rem 0.6rem;
   }
@@ -162,10 +176,76 @@ aside {
 
   .bubble {
     align-self: stretch;
-    align-content: center;
+    max-height: none;
     margin: 0;
-    padding: 0.3em 0.8em;
     font-size: clamp(0.78rem, 3.7vw, 1.15rem);
+  }
+
+  .bubble p {
+    padding: 0.3em 0.8em;
+  }
+}
+
+/* A small window, such as one that's zoomed in, has thin margins and a smaller button. */
+@media (orientation: landscape) and (max-width: 38rem), (max-height: 20rem), (orientation: portrait) and (max-height: 28rem) {
+  .play {
+    gap: 0.25rem 0.4rem;
+    padding: 0 0.4rem 0.5rem;
+  }
+
+  header {
+    gap: 0.4rem;
+  }
+
+  .bubble p {
+    padding: 0.3em 0.6em;
+  }
+
+  .step {
+    padding: 0 0.3rem;
+    font-size: 0.8rem;
+    line-height: 1.1;
+    white-space: normal;
+  }
+
+  .step :global(svg) {
+    display: none;
+  }
+}
+
+@media (orientation: landscape) and (max-width: 38rem) {
+  .play {
+    grid-template-columns: min(13rem, 36vw) minmax(0, 1fr);
+  }
+}
+
+/* A short one has no room for the puppet. */
+@media (max-height: 20rem), (orientation: portrait) and (max-height: 28rem) {
+  aside {
+    grid-template: "bubble" minmax(0, 1fr) "step" auto / minmax(0, 1fr);
+    gap: 0.25rem 0.4rem;
+  }
+
+  .bubble {
+    align-self: stretch;
+    max-height: none;
+    margin: 0;
+  }
+
+  .portrait,
+  .bubble::after {
+    display: none;
+  }
+}
+
+@media (orientation: portrait) and (max-height: 28rem) {
+  .play {
+    grid-template-rows: 3.5rem minmax(0, 1fr) min(6rem, 50dvh - 6rem);
+  }
+
+  aside {
+    grid-template: "bubble step" minmax(0, 1fr) / minmax(0, 1fr) 7rem;
+    padding: 0.2rem 0 0;
   }
 }
 

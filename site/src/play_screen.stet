@@ -65,7 +65,16 @@ view Narrator(wash: Wash) {
   live said = speech(wash, game.news)
   live known: List<Feature> = if wash.hunt.is_solved { Feature.all } else { wash.hunt.hints }
 
-  <p class="bubble" role="status"><strong>{@said.cry}</strong> " " <span>{@said.detail}</span></p>
+  // The words scroll in a small window, and new ones are read from their start.
+  task rewind {
+    restart on @said
+
+    Window.scroll("words", 0, 0)
+  }
+
+  <div class="bubble">
+    <p id="words" role="status"><strong>{@said.cry}</strong> " " <span>{@said.detail}</span></p>
+  </div>
   <div class="portrait">
     <Puppet sock={wash.hunt.puppet()} load={wash.load()} known={@known} mood={@said.mood}/>
   </div>

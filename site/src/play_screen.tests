@@ -40,7 +40,7 @@ test "a finger can play, everything fits the window, and the heap stays put" {
   }
 
   bubble = tab.bounding_box(css(".bubble"))
-  expect tab.bounding_boxes(css(".bubble > *")).all(words => holds(bubble, words))
+  expect tab.bounding_boxes(css(".bubble strong, .bubble span")).all(words => holds(bubble, words))
 }
 
 test "zoomed far in, the heap has half of the window each way, and can be cleared" {
@@ -131,8 +131,8 @@ test "in any window, the puppet's longest speech can be read to its end, and the
   bubble = tab.bounding_box(css(".bubble"))
   expect holds(window_of(width, height), bubble)
   expect holds(bubble, tab.bounding_box(css(".bubble strong")))
-  expect not tab.overflows_horizontally(css(".bubble"))
-  tab.scroll_by(css(".bubble"), 0.0, 1000.0)
+  expect not tab.overflows_horizontally(css(".bubble p"))
+  tab.scroll_by(css(".bubble p"), 0.0, 1000.0)
   wait(1s)
   words = tab.bounding_box(css(".bubble span"))
   expect words.y + words.height <= bubble.y + bubble.height
