@@ -42,13 +42,12 @@ It's written in Stet, whose pages are experimental. It has been tried only in Ch
 - **The proofs end at `Wash` and `next_sock`,** which the page calls. They don't cover the state in `game` or any view. `model.tests` plays the page at random beside a plain model of taps, hints, pauses and the clock.
 - **A random search proposes each heap and each place in the pile,** and the rules are checked on every deal. What's proved is that nothing gets past those checks, and not that the searches succeed or end. A test knits every recipe that a player can reach, apart from those that only swap the features around. Another shows that the hardest are found so often that giving up, which would stop the deal with an error, is out of the question.
 - **The tests read the page's markup, and not its pixels.** They check that sock_view.css can't repaint a sock's parts, but another style sheet could. `giveaways.tests` compares the pair with other socks by a list of attributes, so one that isn't listed would get past it.
-- **No test makes the second half of a double click land on another sock,** since a test can't send one. It's meant to count as a tap.
 
 ## What the brief left open
 
 - Each heap has four more near twins than the last. They're shared among the features that were skipped, or among all four if none was.
 - The best time, the skips and the sound setting are kept in the browser. A saved history that can't be read, or has an impossible number, is set aside and starts afresh.
-- A key that's held down acts once, and a double click on a sock is one tap.
+- A key that's held down acts once, and a double click on a sock is one tap. A quick click on another sock is a tap of its own, even if the browser takes the two for a double click.
 - A heap is laid out for the window that it's dealt in. If the window changes shape, the socks shrink to fit and don't move.
 
 ## The code
