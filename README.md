@@ -6,10 +6,11 @@ A false match costs 3 seconds, and counts a *skip* for each feature in which the
 
 It's written in Stet, whose pages are experimental. It has been tried only in Chromium.
 
-    stet run --watch    # serves it at http://127.0.0.1:8080, and needs Node 22.15 or later
-    stet test           # runs the tests, some of them in Chromium
-    stet prove          # proves the claims
-    stet release        # writes the site to site/dist
+    stet run --watch       # serves it at http://127.0.0.1:8080, and needs Node 22.15 or later
+    stet test              # runs the tests, some of them in Chromium
+    stet test --scripts    # also checks the socks' pixels
+    stet prove             # proves the claims
+    stet release           # writes the site to site/dist
 
 ## What the owner has decided
 
@@ -26,7 +27,7 @@ It's written in Stet, whose pages are experimental. It has been tried only in Ch
 
 | Rule | Proved | Only tested |
 |-|-|-|
-| **There's one true pair.** | In every heap, exactly two socks share all four features. Tapping those two wins, and nothing else does. Socks that differ in a feature get different yarns or patterns for it. | That each sock is drawn with its own colors and pattern, that those lie on that sock, and that they show against its wool. |
+| **There's one true pair.** | In every heap, exactly two socks share all four features. Tapping those two wins, and nothing else does. Socks that differ in a feature get different yarns or patterns for it. | That each sock is drawn with its own colors and pattern, that those lie on that sock, that they show against its wool, and that no style sheet repaints them. |
 | **The pair doesn't stand out.** | Each color of cuff, heel and toe, and each pattern, is on exactly a third of a heap's socks. Until a hint or the find, any sock can be picked up, and the clothesline has only the earlier heaps' pairs. | That over many heaps the pair has no favorite color, pattern, layer, place or side up. That in every recipe that a player can reach, it has a near twin as often as other socks do, to within 15 percentage points. That until a hint or the find, the page treats them like any other socks, and the puppet shows nothing of itself. |
 | **No overlap hides a feature.** | Each sock has 14 discs for its body, and four for its features. No body disc touches a feature disc of a sock below it. | That the discs hold the sock, and its cuff, heel, toe and the pattern on its foot. That the page draws those shapes, in that order, and that a tap goes to the sock that shows there. |
 | **Socks lie bent or flipped, and no two washes are alike.** | | All of it. |
@@ -41,7 +42,8 @@ It's written in Stet, whose pages are experimental. It has been tried only in Ch
 
 - **The proofs end at `Wash` and `next_sock`,** which the page calls. They don't cover the state in `game` or any view. `model.tests` plays the page at random beside a plain model of taps, hints, pauses and the clock.
 - **A random search proposes each heap and each place in the pile,** and the rules are checked on every deal. What's proved is that nothing gets past those checks, and not that the searches succeed or end. A test knits every recipe that a player can reach, apart from those that only swap the features around. Another shows that the hardest are found so often that giving up, which would stop the deal with an error, is out of the question.
-- **The tests read the page's markup, and not its pixels.** They check that sock_view.css can't repaint a sock's parts, but another style sheet could. `giveaways.tests` compares the pair with other socks by a list of attributes, so one that isn't listed would get past it.
+- **test/pixels.mjs reads the screen's pixels,** in all five heaps of a wide window, and in a first heap on a phone and zoomed in. Every cuff, heel, toe and pattern has to show its own colors there, whatever the style sheets say. In other windows and states, `sock_view.tests` only checks that no style sheet sets their fill.
+- **The other tests read the page's markup.** `giveaways.tests` compares the pair with other socks by a list of attributes, so one that isn't listed would get past it.
 
 ## What the brief left open
 

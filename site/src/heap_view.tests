@@ -14,7 +14,7 @@ fn fill(tab: BrowserTab, at: Int, part: Str) -> colors.Color {
 }
 
 // The stretch of a drawn sock that lies between its heel and its toe, where its pattern is read.
-fn foot_of(wool: [Point]) -> List<Point> {
+pub fn foot_of(wool: [Point]) -> List<Point> {
   var foot = List<Point>()
   for corner, spot in outlines.whole_sock() {
     if ankle_end + 2.0 <= spot.along <= toe_start - 2.0 { foot.push(wool[corner]) }

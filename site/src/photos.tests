@@ -1,0 +1,120 @@
+// Takes pictures of heaps, and says what color some of their pixels should be. A test can't read a
+// picture, so test/pixels.mjs calls this and does that part.
+import json { Json }
+import test_tabs { BrowserTab, css, open_blank_tab, wait }
+import ./geometry { Point, whole }
+import ./heap_view { foot_of }
+import ./loads { Load, Yarn }
+import ./player { parts, read_heap, shapes_of, sock, solve }
+import ./polygons { distance_to_outline, is_inside, middle }
+
+data Pixel { x: Int, y: Int, color: Text }
+Pixel is Json
+
+// One feature of one sock.
+data Patch { sock: Int, part: Text, pixels: List<Pixel> }
+Patch is Json
+
+data Photo { name: Text, patches: List<Patch> }
+Photo is Json
+
+table Device | width: Int | height: Int | pixel_ratio: F64 | heaps: Int {
+  desktop    | 1280       | 800         | 2.0              | 5
+  phone      | 390        | 720         | 3.0              | 1
+  zoomed     | 320        | 200         | 5.0              | 1
+}
+
+// The edge's ink and other socks' shadows reach less far than this into a feature.
+const border = 5.5
+
+// This keeps a pixel off a line that's blurred, such as a rib or the side of a stripe.
+const clearance = 1.8
+
+// Spots all over the inside of a patch of a sock, clear of these lines.
+fn spots_in(patch: [Point], lines: [List<Point>]) -> List<Point> {
+  center = middle(patch)
+  near = lines.filter(line => line.any(corner => (corner - center).length() < 60.0))
+  var spots = List<Point>()
+  for x in -24..=24 by 2 {
+    for y in -24..=24 by 2 {
+      spot = center + Point { x: F64(x), y: F64(y) }
+      if not is_inside(spot, patch) or distance_to_outline(spot, patch) < border { continue }
+      if near.all(line => distance_to_outline(spot, line) >= clearance) { spots.push(spot) }
+    }
+  }
+
+  spots
+}
+
+// The colors that make up a feature, each with the spots where it should show.
+fn paint_of(
+  tab: BrowserTab,
+  at: Int,
+  part: Str,
+  word: Str,
+  load: Load,
+) -> List<(Text, List<Point>)> {
+  if Yarn.from_name(word) is some(yarn) {
+    return [("{yarn.color}", spots_in(shapes_of(tab, at, part)[0], shapes_of(tab, at, "ribs")))]
+  }
+
+  motifs = shapes_of(tab, at, part)
+  spots = spots_in(foot_of(shapes_of(tab, at, "wool")[0]), motifs)
+  dyed = spots.filter(spot => motifs.any(motif => is_inside(spot, motif)))
+  [("{load.dye}", dyed), ("{load.wool}", spots.filter(spot => not dyed.has(spot)))]
+}
+
+// Where the heap's origin is in a picture, and how many pixels there are to one of its units.
+fn framing(tab: BrowserTab, device: Device) -> (Point, F64) {
+  words = (tab.attribute(css(".heap"), "viewBox") else "").words().list()
+  [left, top, width, height] = words.filter_map(word => word.to_float()) else panic("a bad viewBox")
+  box = tab.bounding_box(css(".heap"))
+  scale = min(box.width / width, box.height / height)
+  center = Point { x: box.x + box.width / 2.0, y: box.y + box.height / 2.0 }
+  origin = center - Point { x: left + width / 2.0, y: top + height / 2.0 } * scale
+  (origin * device.pixel_ratio, scale * device.pixel_ratio)
+}
+
+fn photograph(tab: BrowserTab, device: Device, load: Load) -> Photo {
+  name = "pixels-{device.name}-{load.name}"
+  tab.screenshot(name)
+  (origin, scale) = framing(tab, device)
+  var patches = List<Patch>()
+  for at, words in read_heap(tab) {
+    for i, part in parts {
+      var pixels = List<Pixel>()
+      for (color, spots) in paint_of(tab, at, part, words[i], load) {
+        if spots.is_empty() { panic("sock {at} has no {color} to look for in its {part}") }
+        for spot in spots {
+          place = origin + spot * scale
+          pixels.push(Pixel { x: whole(place.x.floor()), y: whole(place.y.floor()), color })
+        }
+      }
+
+      patches.push(Patch { sock: at, part, pixels })
+    }
+  }
+
+  Photo { name, patches }
+}
+
+// Returns a list of Photos, as JSON. In each, one sock is held and has the focus.
+pub fn photograph_heaps(device: Device) -> Text {
+  tab = open_blank_tab()
+  if device == :phone { tab.add_touch_screen() }
+  tab.set_dark_mode(device == :phone)
+  tab.resize(device.width, device.height, pixel_ratio: device.pixel_ratio)
+  tab.visit("/")
+  tab.click("Start the wash")
+  var photos = List<Photo>()
+  for load in Load.all[..device.heaps] {
+    tab.press_in(sock(0), "enter")
+    wait(1s)
+    photos.push(photograph(tab, device, load))
+    tab.press("escape")
+    solve(tab)
+    tab.click(css(".step"))
+  }
+
+  json.encode(photos)
+}
