@@ -97,6 +97,18 @@ test "the result can be copied" {
     == "The Only Matching Socks: I found five pairs in 13.0 s, and skipped cuffs most."
 }
 
+test "word of a copied result doesn't cover the next wash's heap, or come back with its report" {
+  set_time_limit(60s)
+  tab = start_wash()
+  finish_wash(tab, 1s)
+  tab.click("Copy result")
+  expect tab.is_visible(css(".toast"))
+  tab.click("Wash again")
+  expect not tab.is_visible(css(".toast"))
+  finish_wash(tab, 2s)
+  expect not tab.is_visible(css(".toast"))
+}
+
 test "a player who skipped everything equally isn't said to have skipped anything most" {
   tab = start_wash()
   finish_wash(tab, 1s, mistakes: [["cuff heel toe pattern"]])

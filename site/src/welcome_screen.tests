@@ -11,3 +11,18 @@ test "the first screen's examples are what their captions say" with test_tabs {
   expect shown == ["red navy white", "red navy white", "red navy white", "red navy red"]
   expect tab.count(css(".ring")) == 2 and tab.count(css(".best")) == 0
 }
+
+test "the way in is wholly inside any window, however small" with test_tabs {
+  set_time_limit(60s)
+  tab = open_tab("/")
+  for width in [320, 427, 480, 481, 640] {
+    for height in [200, 267, 400, 481] {
+      tab.resize(width, height)
+      tab.reload()
+      button = tab.bounding_box("Start the wash")
+      expect not tab.overflows_horizontally(css("html"))
+      expect 0.0 <= button.x and button.x + button.width <= F64(width)
+      expect 0.0 <= button.y and button.y + button.height <= F64(height)
+    }
+  }
+}
