@@ -1,4 +1,3 @@
-import widgets/toasts
 import ./commands
 import ./game
 import ./play_screen { PlayScreen }
@@ -12,6 +11,5 @@ view Page() {
     } else {
       <WelcomeScreen/>
     }
-    <toasts.ToastList/>
   </main>
 }

@@ -42,6 +42,8 @@ pub view ReportScreen(wash: Wash) {
       </p>
       <HeapTable hunts={wash.hunts()}/>
     </section>
+    // These go with the report, so that none is left over the next heap.
+    <toasts.ToastList/>
   </div>
 }
 

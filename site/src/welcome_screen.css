@@ -83,7 +83,7 @@ button {
   font-size: 1.25rem;
 }
 
-@media (orientation: portrait) {
+@media (orientation: portrait), (max-width: 34rem) {
   .welcome {
     grid-template: "title" auto "host" auto "panel" auto / minmax(0, 1fr);
     gap: 1rem;
@@ -109,6 +109,13 @@ button {
 
   .panel {
     gap: 0.8rem;
+  }
+}
+
+/* The bubble would point down, and the puppet is beside it. */
+@media (orientation: landscape) and (max-width: 34rem) {
+  .bubble::after {
+    display: none;
   }
 }
 

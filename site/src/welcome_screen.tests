@@ -1,4 +1,4 @@
-import test_tabs { css, open_tab }
+import test_tabs { css, open_blank_tab, open_tab }
 import ./player { yarns }
 
 test "the first screen's examples are what their captions say" with test_tabs {
@@ -13,16 +13,17 @@ test "the first screen's examples are what their captions say" with test_tabs {
 }
 
 test "the way in is wholly inside any window, however small" with test_tabs {
-  set_time_limit(60s)
-  tab = open_tab("/")
-  for width in [320, 427, 480, 481, 640] {
+  set_time_limit(120s)
+  for width in [320, 427, 544, 545] {
     for height in [200, 267, 400, 481] {
+      tab = open_blank_tab()
       tab.resize(width, height)
-      tab.reload()
+      tab.visit("/")
       button = tab.bounding_box("Start the wash")
       expect not tab.overflows_horizontally(css("html"))
       expect 0.0 <= button.x and button.x + button.width <= F64(width)
       expect 0.0 <= button.y and button.y + button.height <= F64(height)
+      tab.close()
     }
   }
 }
