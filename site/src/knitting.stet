@@ -95,6 +95,11 @@ fn kind_of(sock: Sock) -> Int {
   ((sock.cuff * style_count + sock.heel) * style_count + sock.toe) * style_count + sock.pattern
 }
 
+// What one step in each feature's style adds to a sock's kind.
+const place_values = Feature.all.map(feature => {
+  kind_of(Sock { cuff: 0, heel: 0, toe: 0, pattern: 0 }.restyled(feature, 1))
+})
+
 fn Draft.new(socks: [Sock]) -> Draft {
   var draft = Draft {
     socks,
@@ -161,10 +166,10 @@ fn Draft.count_pairs_with(edit self, sock: Sock, sign: Int) {
 }
 
 fn Draft.near_twins_of(self, sock: Sock, feature: Feature) -> Int {
+  (kind, style, place_value) = (kind_of(sock), sock.style(feature), place_values[Int(feature)])
   var kinds = 0
-  for step in 1..style_count {
-    other = sock.restyled(feature, Style((sock.style(feature) + step) % style_count))
-    if @census[kind_of(other)] > 0 { kinds += 1 }
+  for other in 0..style_count {
+    if other != style and @census[kind + (other - style) * place_value] > 0 { kinds += 1 }
   }
 
   kinds
