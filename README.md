@@ -42,6 +42,7 @@ It's written in Stet, whose pages are experimental. It has been tried only in Ch
 
 - **The proofs end at `Wash` and `next_sock`,** which the page calls. They don't cover the state in `game` or any view. `model.tests` plays the page at random beside a plain model of taps, hints, pauses and the clock.
 - **A random search proposes each heap and each place in the pile,** and the rules are checked on every deal. What's proved is that nothing gets past those checks, and not that the searches succeed or end. A test knits every recipe that a player can reach, apart from those that only swap the features around. Another shows that the hardest are found so often that giving up, which would stop the deal with an error, is out of the question.
+- **That near twins are no clue is measured,** over 200 deals of each of those recipes. The pair has a near twin just if a sock picked at random does. The exception is a fifth heap with 17 or 18 near twins of one kind, where the search seldom finds a pair without one, and the pair can be some 10 points ahead. How many near twins a sock has, and of which kinds, isn't evened out.
 - **test/pixels.mjs reads the screen's pixels,** in all five heaps of a wide window, and in a first heap on a phone and zoomed in. Every cuff, heel, toe and pattern has to show its own colors there, whatever the style sheets say. In other windows and states, `sock_view.tests` only checks that no style sheet sets their fill.
 - **The other tests read the page's markup.** `giveaways.tests` compares the pair with other socks by a list of attributes, so one that isn't listed would get past it.
 
@@ -49,12 +50,12 @@ It's written in Stet, whose pages are experimental. It has been tried only in Ch
 
 - Each heap has four more near twins than the last. They're shared among the features that were skipped, or among all four if none was.
 - The best time, the skips and the sound setting are kept in the browser. A saved history that can't be read, or has an impossible number, is set aside and starts afresh.
-- A key that's held down acts once, and a double click on a sock is one tap. A quick click on another sock is a tap of its own, even if the browser takes the two for a double click.
+- A key that's held down acts once, unless it's an arrow, and a double click on a sock is one tap. A quick click on another sock is a tap of its own, even if the browser takes the two for a double click.
 - A heap is laid out for the window that it's dealt in. If the window changes shape, the socks shrink to fit and don't move.
 
 ## The code
 
-It's all in site/src.
+It's all in site/src, apart from one script in test.
 
 - **The rules** have no vars or views. Start with `sock`, `heap`, `recipe`, `hunt` and `wash`, and then `footprint` and `pile` for how socks lie. `knitting` and `tossing` are the searches.
 - **The state** is in `game`.
