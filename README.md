@@ -12,14 +12,31 @@ It's written in Stet, whose pages are experimental. It has been tried only in Ch
     stet prove             # proves the claims
     stet release           # writes the site to site/dist
 
+## The eye chart
+
+It covers the last ten finished washes, and is kept in the browser. It's on the report, and once it has a wash, the first screen opens it too.
+
+- A *chance* is one of a heap's near twins, and a *slip* is a false match between near twins. Falling for the same two again is no new slip, with the true pair counted as one sock. A heap in which a hint was taken gives no chances and no slips.
+- A feature's *fair share* is all the slips, times its chances, divided by all the chances. It's a *blind spot* if it has at least three slips, and exceeds its fair share by at least twice that share's square root.
+- The heading names every blind spot, and so does Copy result. The bars go from the most slips per chance to the fewest, with ties in the order cuffs, heels, toes, patterns. Below them are the washes, newest first.
+
+## Practice
+
+Each bar has a button that starts a practice of its feature, which is played like a wash.
+
+- Its first heap has two near twins of that kind, and one of each other kind. Each later heap is dealt as if that feature had been skipped once more than it was. That extra skip costs nothing, and is shown nowhere.
+- Start over begins the same practice again, and Stop practicing goes to the first screen. Its report counts the slips and chances of that feature alone.
+- It leaves the chart, the best time, the count of washes, the all-time skips and the start of the next wash as they were.
+
 ## What the owner has decided
 
 - **Having a near twin, or having none, is no useful clue to the true pair.** In each recipe, the share of true pairs that have one is within 15 percentage points of the share of other socks that do. The true pair counts as one sock wherever near twins are counted, and as two for colors and patterns.
-- **While a heap is being searched, an arrow goes to a sock wherever the focus is.** It starts from the sock that has the focus, or else from the middle of the heap. If there's no sock ahead that isn't faded, it takes the nearest one, so at the heap's edge it stays put. In a pause, and once the pair is found, the arrows move nothing.
+- **While a heap is being searched, an arrow goes to a sock wherever the focus is.** It starts from the sock that has the focus, or else from the middle of the heap. If there's no sock ahead that isn't faded, it takes the nearest one, so at the heap's edge it stays put. In a pause, and once the pair is found, the arrows move nothing. An arrow with Alt, Ctrl or Command is left to the browser.
 - **In any window of at least 320 by 200, the heap has half of the width and half of the height, or more.** The clock and the buttons stay inside the window, and nothing covers the heap. A short window has no puppet, and its words scroll wherever they don't fit.
 - **More near twins are promised only within a wash.** A new wash goes back to 12 socks. It has two near twins for each feature that was skipped in the last heap in which the player matched two socks, rightly or not, and one for each of the others. So skipping toes in a fifth heap with 17 toe twins leads to a heap with 2.
 - **Near twins are counted in pairs, and not in socks.** Three socks can make three pairs, so more near twins needn't mean more socks that have one.
-- **The report ranks features by their skips, and doesn't allow for luck.** It names those with the most, however few, and a skip brings more chances to skip the same thing. A simulated player who fell for a tenth of all near twins, of every kind alike, was told of one weak feature in about four washes of five. So take it as a game and not as an eye test.
+- **Luck alone seldom makes a blind spot.** A player who falls for every kind of near twin equally often has one on at most one chart in ten. A wash's own headline says only what was skipped most, and leaves the verdict to the chart.
+- **The chart and the table of heaps are compact,** and don't scroll sideways from 320 pixels wide up.
 - **A reload or Start over ends the wash,** and neither asks first.
 - **The notice that storage is full stays until it's dismissed,** and may cover part of a small window until then.
 
