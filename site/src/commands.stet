@@ -36,7 +36,9 @@ pub fn press(event: KeyEvent) {
 }
 
 // An arrow goes to a sock for as long as the heap is being searched, and repeats if it's held down.
+// With Alt, Ctrl or Command it's the browser's, where Alt+Left goes Back.
 fn steer(event: KeyEvent) {
+  if event.alt or event.ctrl or event.meta { return }
   direction = direction_of(event.key) else return
   wash = game.wash else return
   at = next_sock(wash, heap_view.focused_sock(), direction) else return

@@ -216,3 +216,12 @@ test "an arrow that's held down goes on from sock to sock" {
   tab.key_up("right")
   expect is_on_live_sock(tab) and focused_sock(tab) != first
 }
+
+test "an arrow with Alt, Ctrl or Command is left to the browser, but one with Shift isn't" {
+  (modifier, arrow) = (each("alt", "ctrl", "meta"), each(arrows))
+  tab = start_wash()
+  tab.press("{modifier}+{arrow}")
+  expect tab.is_focused("The heap")
+  tab.press("shift+{arrow}")
+  expect is_on_live_sock(tab)
+}
