@@ -69,9 +69,11 @@ spec fn pairs_among(socks: [Sock], feature: Feature) -> Int {
 pub fn Heap.near_twins(self) -> Tally {
   claim every feature: Feature { result.at(feature) == near_twin_pairs(self, feature) }
 
-  without_twin = @socks[..@twin] + @socks[@twin + 1..]
-  Tally.by(feature => count_near_twins(without_twin, feature))
+  socks = @without_twin()
+  Tally.by(feature => count_near_twins(socks, feature))
 }
+
+fn Heap.without_twin(self) -> List<Sock> { @socks[..@twin] + @socks[@twin + 1..] }
 
 fn count_near_twins(socks: [Sock], feature: Feature) -> Int {
   claim result == pairs_among(socks, feature)
@@ -79,6 +81,46 @@ fn count_near_twins(socks: [Sock], feature: Feature) -> Int {
   var pairs = 0
   for later, sock in socks {
     pairs += socks[..later].count(earlier => are_near_twins(earlier, sock, feature))
+  }
+
+  pairs
+}
+
+// How many of a heap's near twins in this feature are listed, however often and in either order.
+pub spec fn listed_near_twin_pairs(heap: Heap, listed: [(Sock, Sock)], feature: Feature) -> Int {
+  listed_pairs_among(heap.socks[..heap.twin] + heap.socks[heap.twin + 1..], listed, feature)
+}
+
+spec fn listed_pairs_among(socks: [Sock], listed: [(Sock, Sock)], feature: Feature) -> Int {
+  range_list(0, socks.size).sum(later => {
+    socks[..later].count(earlier => {
+      differ_only_in(earlier, socks[later], feature)
+        and (listed.has((earlier, socks[later])) or listed.has((socks[later], earlier)))
+    })
+  })
+}
+
+// Like `near_twins`, but this counts only those that are listed.
+pub fn Heap.near_twins_in(self, listed: [(Sock, Sock)]) -> Tally {
+  claim every feature: Feature {
+    result.at(feature) == listed_near_twin_pairs(self, listed, feature)
+      and 0 <= result.at(feature) <= near_twin_pairs(self, feature)
+  }
+
+  socks = @without_twin()
+  Tally.by(feature => count_listed(socks, listed, feature))
+}
+
+fn count_listed(socks: [Sock], listed: [(Sock, Sock)], feature: Feature) -> Int {
+  claim result == listed_pairs_among(socks, listed, feature)
+  claim 0 <= result <= pairs_among(socks, feature)
+
+  var pairs = 0
+  for later, sock in socks {
+    pairs += socks[..later].count(earlier => {
+      are_near_twins(earlier, sock, feature)
+        and (listed.has((earlier, sock)) or listed.has((sock, earlier)))
+    })
   }
 
   pairs

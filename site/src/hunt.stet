@@ -20,6 +20,8 @@ pub type Hunt {
   pub readonly false_matches: Int = 0,
   // How many of the false matches differed in each feature.
   pub readonly skips: Tally = Tally {},
+  // The two socks of each false match.
+  pub readonly confused: List<(Sock, Sock)> = [],
   pub readonly hints: List<Feature> = [],
   pub readonly is_solved: Bool = false,
   searched: Duration = 0s,
@@ -44,6 +46,7 @@ pub spec fn is_untouched(hunt: Hunt) -> Bool {
     and hunt.hints.is_empty()
     and hunt.false_matches == 0
     and hunt.skips == Tally {}
+    and hunt.confused.is_empty()
     and hunt.searched == 0s
 }
 
@@ -96,7 +99,13 @@ pub spec fn is_tap(before: Hunt, at: Int, outcome: Outcome, after: Hunt) -> Bool
       }
   }
 
+  spec confused = match outcome {
+    :false_match(pair) => before.confused + [(socks[pair.first], socks[at])]
+    else => before.confused
+  }
+
   is_right_outcome
+    and after.confused == confused
     and identical(after.heap, before.heap)
     and after.hints == before.hints
     and after.searched == before.searched
@@ -143,6 +152,7 @@ pub fn Hunt.tap(edit self, at: Int) -> Outcome {
   skipped = differences(@heap.socks[first], @heap.socks[at])
   @skips = @skips.plus(Tally.by(feature => if skipped.has(feature) { 1 } else { 0 }))
   @false_matches += 1
+  @confused.push((@heap.socks[first], @heap.socks[at]))
   :false_match(FalseMatch { first, second: at, skipped })
 }
 
@@ -161,6 +171,7 @@ pub spec fn is_hint(before: Hunt, told: Feature?, after: Hunt) -> Bool {
     and after.searched == before.searched
     and after.false_matches == before.false_matches
     and after.skips == before.skips
+    and after.confused == before.confused
 }
 
 // Returns the feature that the puppet has remembered, or none if it has no more hints.

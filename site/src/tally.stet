@@ -22,6 +22,8 @@ pub fn Tally.plus(self, other: Tally) -> Tally {
   Tally.by(feature => @at(feature) + other.at(feature))
 }
 
+pub fn Tally.total(self) -> Int { @cuff + @heel + @toe + @pattern }
+
 pub fn Tally.features_above_zero(self) -> Int { Feature.all.count(feature => @at(feature) > 0) }
 
 // Of several that tie, this is the first.

@@ -6,6 +6,7 @@ import ./knitting { knit }
 import ./loads { Load }
 import ./pile { Pile }
 import ./recipe { Recipe, heaps_per_wash }
+import ./score { Score, add_up }
 import ./sock { Feature, Sock }
 import ./tally { Tally }
 import ./tossing { toss }
@@ -77,6 +78,16 @@ pub fn Wash.false_matches(self) -> Int {
   claim result == @earlier.sum(hunt => hunt.false_matches) + @hunt.false_matches
 
   @hunts().sum(hunt => hunt.false_matches)
+}
+
+pub fn Wash.score(self) -> Score {
+  spec hunts = @earlier + [@hunt]
+  claim every feature: Feature {
+    result.slips.at(feature) == hunts.sum(hunt => Score.of(hunt).slips.at(feature))
+      and result.chances.at(feature) == hunts.sum(hunt => Score.of(hunt).chances.at(feature))
+  }
+
+  add_up(@hunts().map(hunt => Score.of(hunt)))
 }
 
 pub fn Wash.next_recipe(self) -> Recipe {

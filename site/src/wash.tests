@@ -36,6 +36,8 @@ test "a player who keeps skipping heels meets more and more heel twins" {
   expect wash.with_next_heap(1.0, edit rng) is none
   expect wash.hunts().size == 5 and wash.load() == :lilacs
   expect (wash.time(), wash.false_matches(), wash.skips()) == (25s, 5, Tally { heel: 5 })
+  expect wash.score().slips == Tally { heel: 5 }
+  expect wash.score().chances == Tally { cuff: 5, heel: 45, toe: 5, pattern: 5 }
 }
 
 test "over many deals, the true pair lies like any other two socks" {
