@@ -49,3 +49,11 @@ test "slips agree with a plain count of the false matches, in a crowded heap" (s
 
   expect Score.of(hunt).slips == Tally.by(feature => fallen_for.count(slip => slip.0 == feature))
 }
+
+// Each list is for cuffs, heels, toes and patterns.
+pub fn score_of(slips: [Int], chances: [Int]) -> Score {
+  Score {
+    slips: Tally.by(feature => slips[Int(feature)]),
+    chances: Tally.by(feature => chances[Int(feature)]),
+  }
+}
