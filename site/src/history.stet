@@ -1,5 +1,7 @@
 // What's remembered from one visit to the next.
 import json { Json }
+import ./chart { Chart, ChartedWash }
+import ./score { Score }
 import ./sock { Feature }
 import ./tally { Tally }
 
@@ -10,6 +12,7 @@ pub data History {
   skips: Tally = Tally {},
   // The skips of the latest heap, from which the next wash begins.
   last_heap_skips: Tally = Tally {},
+  chart: Chart = Chart(),
 }
 
 pub History is Json
@@ -17,16 +20,26 @@ pub History is Json
 // Nobody could play enough to get here, and it leaves any count room to grow.
 const largest_number = 1 << 53
 
+// No wash has nearly this many chances in a feature, and the chart's sums have room for it.
+const most_chances = 1_000
+
 // Returns none if the text is damaged, which includes having a number that no play could give.
 pub fn read_history(text: Str) -> History? {
   history = try json.try_decode<History>(text)
   numbers =
     Feature.all.map(feature => history.skips.at(feature)) + [history.washes, history.best_ms else 0]
-  if numbers.all(number => 0 <= number <= largest_number) { history } else { none }
+  is_possible = numbers.all(number => 0 <= number <= largest_number)
+    and history.chart.washes.all(could_be_played)
+  if is_possible { history } else { none }
+}
+
+fn could_be_played(wash: ChartedWash) -> Bool {
+  0 <= wash.ms <= largest_number
+    and Feature.all.all(feature => wash.score.chances.at(feature) <= most_chances)
 }
 
 // Returns true if this wash beat the best of the earlier ones.
-pub fn History.add_wash(edit self, ms: Int, skips: Tally) -> Bool {
+pub fn History.add_wash(edit self, ms: Int, skips: Tally, score: Score) -> Bool {
   claim @best_ms == min(ms, old @best_ms else ms)
   claim result == (old @best_ms is some(best) and ms < best)
   claim @washes == old @washes + 1 and @last_heap_skips == old @last_heap_skips
@@ -34,9 +47,13 @@ pub fn History.add_wash(edit self, ms: Int, skips: Tally) -> Bool {
     @skips.at(feature) == old @skips.at(feature) + skips.at(feature)
   }
 
+  claim @chart.washes
+    == [ChartedWash { ms, score }] + (old @chart.washes)[..min(old @chart.washes.size, 9)]
+
   best = @best_ms else ms
   @best_ms = min(ms, best)
   @washes += 1
   @skips = @skips.plus(skips)
+  @chart.add(ChartedWash { ms, score })
   ms < best
 }

@@ -1,5 +1,6 @@
 import test_tabs { css, open_tab }
 import ./player { fall_for, finish_wash, near_twin_counts, start_wash }
+import ./score { score_of }
 
 test "the best time and the skips of earlier washes outlast a reload" with test_tabs {
   set_time_limit(120s)
@@ -52,6 +53,9 @@ test "two tabs that are played at once both add to the history" with test_tabs {
   expect second.texts(css(".summary")) == ["Five pairs in 14.0 s, with 1 false match."]
   both = "Over 2 washes, you've skipped cuffs and toes most. Your best time is 8.0 s."
   expect [first, second].all(tab => tab.texts(css(".all-time")) == [both])
+  saved = read_history(first.stored(:local, "history") else "") else panic("nothing was saved")
+  expect saved.chart.washes.map(wash => (wash.ms, wash.score.slips))
+    == [(14_000, Tally { toe: 1 }), (8_000, Tally { cuff: 1 })]
 }
 
 test "a wash can be finished when a saved count has no room to grow" with test_tabs {
@@ -80,4 +84,54 @@ test "whatever number has been saved, a wash can be finished and is recorded" wi
   saved = json.decode<History>(tab.stored(:local, "history") else panic("nothing was saved"))
   expect saved.best_ms == 8_000 and saved.washes >= 1 and saved.skips.toe >= 1
   expect Feature.all.all(feature => saved.skips.at(feature) >= 0)
+}
+
+test "the chart keeps the last ten washes, newest first, and reads back" {
+  var history = History {}
+  for ms in 1..=12 {
+    _ = history.add_wash(ms, Tally {}, score_of([0, ms, 0, 0], [5, 50, 5, 5]))
+  }
+
+  expect history.chart.washes.map(wash => wash.ms) == [12, 11, 10, 9, 8, 7, 6, 5, 4, 3]
+  expect history.chart.score() == score_of([0, 75, 0, 0], [50, 500, 50, 50])
+  expect history.washes == 12 and read_history(json.encode(history)) == history
+}
+
+test "a history from before the chart opens with all that it holds, and an empty chart" {
+  text = `{"washes":3,"best_ms":40000,"skips":{"cuff":0,"heel":2,"toe":1,"pattern":0},`
+    + `"last_heap_skips":{"cuff":0,"heel":0,"toe":1,"pattern":0}}`
+  expect read_history(text) == History {
+    washes: 3,
+    best_ms: 40_000,
+    skips: Tally { heel: 2, toe: 1 },
+    last_heap_skips: Tally { toe: 1 },
+    chart: Chart(),
+  }
+}
+
+// A saved history whose chart has this many washes, all alike.
+pub fn saved_chart(washes: Size, ms: Int, toe_slips: Int, toe_chances: Int) -> Text {
+  wash = json.fill(
+    `{"ms": ?, "score": {"slips": {"toe": ?}, "chances": {"cuff": 9, "heel": 9, "toe": ?, "pattern": 9}}}`,
+    ms,
+    toe_slips,
+    toe_chances,
+  )
+
+  `{"chart": {"washes": [ALL]}}`.replace("ALL", List.filled(washes, wash).join(","))
+}
+
+test "a saved chart that no play could give counts as damaged" {
+  expect read_history(saved_chart(10, 0, 50, 50)) is not none
+  (washes, ms, slips, chances) = each(
+    (11, 0, 0, 9),
+    (1, -1, 0, 9),
+    (1, Int.max_value(), 0, 9),
+    (1, 0, 10, 9),
+    (1, 0, -1, 9),
+    (1, 0, -2, -1),
+    (1, 0, 3, Int.max_value()),
+  )
+
+  expect read_history(saved_chart(Size(washes), ms, slips, chances)) is none
 }

@@ -1,13 +1,16 @@
 // How many near twins the player met, which are her chances, and how many of them she fell for,
 // which are her slips.
+import json { Json }
 import ./heap { listed_near_twin_pairs, near_twin_pairs }
 import ./hunt { Hunt }
 import ./sock { Feature }
 import ./tally { Tally }
 
 pub type Score { pub readonly slips: Tally, pub readonly chances: Tally }
-  // No feature ever has more slips than chances.
-  claim every feature: Feature { 0 <= @slips.at(feature) <= @chances.at(feature) }
+  // No feature ever has more slips than chances. A saved score is tested against this as it's read.
+  claim every feature in Feature.all { 0 <= @slips.at(feature) <= @chances.at(feature) }
+
+pub Score is Json
 
 // A hint fades many of a heap's near twins, so a heap that had one doesn't count.
 pub fn Score.of(hunt: Hunt) -> Score {
