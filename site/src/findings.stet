@@ -1,4 +1,6 @@
 // What a player's false matches say about her eye.
+import ./blind_spots { blind_spots }
+import ./score { Score }
 import ./sock { Feature }
 import ./tally { Tally }
 import ./words
@@ -22,14 +24,13 @@ pub fn ranking(skips: Tally) -> List<Feature> {
   Feature.all.sorted_by(feature => -skips.at(feature))
 }
 
-pub fn verdict(skips: Tally) -> Text {
-  last = checked_last(skips)
-  if last.is_empty() { return "Nothing got past your eye" }
-  if last.size == Feature.all.size { return "Your eye skips everything equally" }
-  "Your eye checks {words.plurals(last)} last"
+// One wash is too little for a verdict, so its headline says only what happened.
+pub fn headline(skips: Tally) -> Text {
+  if checked_last(skips).is_empty() { return "Nothing got past your eye" }
+  "You skipped {what_was_skipped(skips)}"
 }
 
-// The same finding, to follow the word "skipped".
+// This follows the word "skipped".
 pub fn what_was_skipped(skips: Tally) -> Text {
   last = checked_last(skips)
   if last.is_empty() { return "nothing" }
@@ -37,7 +38,17 @@ pub fn what_was_skipped(skips: Tally) -> Text {
   "{words.plurals(last)} most"
 }
 
-expect verdict(Tally {}) == "Nothing got past your eye"
-expect verdict(Tally { cuff: 1, toe: 2 }) == "Your eye checks toes last"
-expect verdict(Tally { cuff: 1, heel: 3, pattern: 3 }) == "Your eye checks heels and patterns last"
-expect verdict(Tally.by(_ => 2)) == "Your eye skips everything equally"
+expect headline(Tally {}) == "Nothing got past your eye"
+expect headline(Tally { cuff: 1, toe: 2 }) == "You skipped toes most"
+expect headline(Tally { cuff: 1, heel: 3, pattern: 3 }) == "You skipped heels and patterns most"
+expect headline(Tally.by(_ => 2)) == "You skipped everything equally"
+
+// Such as "checks heels last", or none if there's no blind spot.
+pub fn habit(score: Score) -> Text? {
+  spots = blind_spots(score)
+  if spots.is_empty() { none } else { "checks {words.plurals(spots)} last" }
+}
+
+pub fn verdict(score: Score) -> Text {
+  if habit(score) is some(found) { "Your eye {found}" } else { "No blind spot yet" }
+}

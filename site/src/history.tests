@@ -12,7 +12,7 @@ test "the best time and the skips of earlier washes outlast a reload" with test_
   expect tab.is_visible("Your best time is 16.0 s.")
   tab.click("Start the wash")
   finish_wash(tab, 2s, mistakes: [["toe"]])
-  expect tab.texts(css("h1")) == ["Your eye checks toes last"]
+  expect tab.texts(css("h1")) == ["You skipped toes most"]
   expect tab.has_text(css(".summary"), "best time")
   expect tab.texts(css(".all-time"))
     == ["Over 2 washes, you've skipped cuffs most. Your best time is 13.0 s."]
@@ -39,7 +39,7 @@ test "the game can be played with a damaged history, or with nowhere to save" wi
   tab.set_storage_full(true)
   tab.click("Start the wash")
   finish_wash(tab, 1s, mistakes: [["heel"]])
-  expect tab.texts(css("h1")) == ["Your eye checks heels last"]
+  expect tab.texts(css("h1")) == ["You skipped heels most"]
 }
 
 test "two tabs that are played at once both add to the history" with test_tabs {
@@ -62,7 +62,7 @@ test "a wash can be finished when a saved count has no room to grow" with test_t
   tab = start_wash()
   tab.store(:local, "history", `{"skips": {"toe": 9223372036854775807}}`)
   finish_wash(tab, 1s, mistakes: [["toe"]])
-  expect tab.texts(css("h1")) == ["Your eye checks toes last"]
+  expect tab.texts(css("h1")) == ["You skipped toes most"]
 }
 
 test "a saved best time that's below zero isn't shown" with test_tabs {

@@ -56,6 +56,15 @@ pub fn fall_for(tab: BrowserTab, differing_in: [Text]) {
   tap(tab, second)
 }
 
+// Falls for this many different near twins of one kind.
+pub fn slip(tab: BrowserTab, part: Text, count: Int) {
+  heap = read_heap(tab)
+  kinds = one_of_each(heap)
+  for (first, second) in pairs_differing_in(kinds, [part])[..count] {
+    for kind in [first, second] { tap(tab, heap.find(kinds[kind]) else panic("no such sock")) }
+  }
+}
+
 pub fn solve(tab: BrowserTab) { fall_for(tab, []) }
 
 pub fn clock(tab: BrowserTab) -> Text { tab.texts(css(".clock")).join("|") }
@@ -96,6 +105,22 @@ pub fn finish_wash(tab: BrowserTab, each_takes: Duration, mistakes: [List<Text>]
 
   wait(1s)
 }
+
+// Finds this many pairs at once, and goes on from each.
+pub fn clear_heaps(tab: BrowserTab, count: Int) {
+  for _ in 0..count {
+    solve(tab)
+    tab.click(css(".step"))
+  }
+}
+
+// The eye chart's heading, and then its bars, such as "toes: 1 slip in 19 chances".
+pub fn read_chart(tab: BrowserTab) -> List<Text> {
+  (names, counts) = (tab.texts(css(".features strong")), tab.texts(css(".features .slips")))
+  tab.texts(css(".chart h2")) + List.filled_by(names.size, i => "{names[i]}: {counts[i]}")
+}
+
+pub fn charted_washes(tab: BrowserTab) -> List<Text> { tab.texts(css(".washes li")) }
 
 // This takes a second.
 pub fn ask_for_hint(tab: BrowserTab) {

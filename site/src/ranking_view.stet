@@ -8,11 +8,15 @@ pub view Ranking(skips: Tally) {
   <ol class="ranking" aria-label="Features, from the most skipped to the least">
     for feature in ranking(skips) {
       times = skips.at(feature)
-      <li class.worst={checked_last(skips).has(feature)}>
+      <li>
         <strong>"{feature.name}s"</strong>
-        <span class="track"><span class="bar" style.width="{100 * times / @most}%"></span></span>
+        <Bar percent={100 * times / @most} is_worst={checked_last(skips).has(feature)}/>
         <span class="count">{times.with_noun("skip", "skips")}</span>
       </li>
     }
   </ol>
+}
+
+pub view Bar(percent: Int, is_worst: Bool) {
+  <span class="track" class.worst={is_worst}><span class="bar" style.width="{percent}%"></span></span>
 }

@@ -1,9 +1,10 @@
 // What the player learns at the end of a wash.
 import icons { Icon }
 import widgets/toasts
+import ./chart_view { EyeChart }
 import ./clothesline { Clothesline }
 import ./diagram { Diagram }
-import ./findings { verdict, what_was_skipped }
+import ./findings { habit, headline, what_was_skipped }
 import ./game
 import ./heap_table { HeapTable }
 import ./history { History }
@@ -19,7 +20,7 @@ pub view ReportScreen(wash: Wash) {
     <section class="panel findings">
       <Diagram sock={wash.hunt.puppet()} load={wash.load()} skips={@skips}/>
       <div class="stack">
-        <h1 tabindex="-1" autofocus>{verdict(@skips)}</h1>
+        <h1 tabindex="-1" autofocus>{headline(@skips)}</h1>
         <p class="summary">
           "Five pairs in " <strong>{words.time(wash.time())}</strong> ", with "
           <strong>{wash.false_matches().with_noun("false match", "false matches")}</strong> "."
@@ -34,6 +35,7 @@ pub view ReportScreen(wash: Wash) {
         if game.history.washes > 1 { <AllTime history={game.history}/> }
       </div>
     </section>
+    <section class="panel"><EyeChart chart={game.history.chart}/></section>
     <section class="panel">
       <h2>"How the laundry fought back"</h2>
       <p class="muted">
@@ -49,7 +51,8 @@ pub view ReportScreen(wash: Wash) {
 
 fn share(wash: Wash) {
   (time, skipped) = (words.time(wash.time()), what_was_skipped(wash.skips()))
-  text = "The Only Matching Socks: I found five pairs in {time}, and skipped {skipped}."
+  var text = "The Only Matching Socks: I found five pairs in {time}, and skipped {skipped}."
+  if habit(game.history.chart.score()) is some(found) { text.add(" My eye {found}.") }
   if await Clipboard.write(text) {
     toasts.show("Copied. Go and find out what a friend skips.", kind: :success)
   } else {

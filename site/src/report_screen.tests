@@ -9,7 +9,7 @@ with test_tabs
 test "the report adds up a wash" {
   tab = start_wash()
   finish_wash(tab, 10s, mistakes: [["toe", "toe"], [], ["heel toe"], ["toe"], ["cuff", "heel"]])
-  expect tab.texts(css("h1")) == ["Your eye checks toes last"]
+  expect tab.texts(css("h1")) == ["You skipped toes most"]
   expect tab.texts(css(".summary")) == ["Five pairs in 1:08.0, with 6 false matches."]
   expect tab.texts(css(".diagram .worst text")) == ["toe"]
   expect tab.texts(css(".ranking strong")) == ["toes", "heels", "cuffs", "patterns"]
@@ -112,7 +112,7 @@ test "word of a copied result doesn't cover the next wash's heap, or come back w
 test "a player who skipped everything equally isn't said to have skipped anything most" {
   tab = start_wash()
   finish_wash(tab, 1s, mistakes: [["cuff heel toe pattern"]])
-  expect tab.texts(css("h1")) == ["Your eye skips everything equally"]
+  expect tab.texts(css("h1")) == ["You skipped everything equally"]
   tab.click("Copy result")
   expect tab.copied()
     == "The Only Matching Socks: I found five pairs in 8.0 s, and skipped everything equally."

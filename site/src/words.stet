@@ -25,4 +25,11 @@ expect list(["cuff", "heel", "toe"]) == "cuff, heel and toe"
 // Such as "heels and toes".
 pub fn plurals(features: [Feature]) -> Text { list(features.map(feature => "{feature.name}s")) }
 
+pub fn slips(count: Int, chances: Int) -> Text {
+  "{count.with_noun("slip", "slips")} in {chances.with_noun("chance", "chances")}"
+}
+
+expect slips(1, 19) == "1 slip in 19 chances"
+expect slips(0, 1) == "0 slips in 1 chance"
+
 pub fn seconds(duration: Duration) -> Text { "{duration.ms() / 1000} s" }

@@ -1,0 +1,74 @@
+.chart {
+  container-type: inline-size;
+}
+
+.title {
+  margin: 0;
+  font-size: 0.85rem;
+  font-weight: 700;
+}
+
+h2 {
+  margin: 0;
+  font-size: 1.3rem;
+}
+
+h2 + p {
+  margin: 0.4rem 0 1rem;
+}
+
+h3 {
+  margin: 1.1rem 0 0.4rem;
+  font-size: 1rem;
+}
+
+ol,
+li {
+  margin: 0;
+  padding: 0;
+}
+
+.features {
+  display: grid;
+  grid-template-columns: auto 1fr auto;
+  gap: 0.6rem 0.8rem;
+}
+
+.features li {
+  display: grid;
+  grid-column: 1 / -1;
+  grid-template-columns: subgrid;
+  align-items: center;
+}
+
+.features strong {
+  text-transform: capitalize;
+}
+
+.slips {
+  text-align: right;
+}
+
+.washes {
+  columns: 14rem 2;
+  font-size: 0.9rem;
+  list-style: none;
+}
+
+.washes strong {
+  display: inline-block;
+  min-width: 3.8em;
+  font-variant-numeric: tabular-nums;
+}
+
+/* With no room for it all on one line, a feature's bar goes below its words. */
+@container (max-width: 32rem) {
+  .features li {
+    grid-template-columns: auto 1fr;
+    gap: 0.15rem 0.6rem;
+  }
+
+  .features li > :global(.track) {
+    grid-area: 2 / 1 / auto / -1;
+  }
+}
