@@ -77,7 +77,7 @@ figcaption strong {
   font-size: 1.05rem;
 }
 
-button {
+button.primary {
   min-height: 3.5rem;
   padding-inline: 2.2rem;
   font-size: 1.25rem;

@@ -1,4 +1,5 @@
 // The first screen, which teaches the game by two examples.
+import ./chart_dialog { ChartDialog }
 import ./footprint { Footprint }
 import ./game
 import ./geometry { Point }
@@ -12,6 +13,8 @@ import ./words
 const example = Sock { cuff: 1, heel: 2, toe: 0, pattern: 1 }
 
 pub view WelcomeScreen() {
+  var is_chart_open = false
+
   <div class="welcome">
     <h1>"The Only " <span>"Matching Socks"</span></h1>
     <div class="host">
@@ -37,8 +40,12 @@ pub view WelcomeScreen() {
       if game.history.best_ms is some(ms) {
         <p class="best muted">"Your best time is {words.time(Duration.from_ms(ms))}."</p>
       }
+      if not game.history.chart.washes.is_empty() {
+        <button on.click={@is_chart_open = true}>"Your eye chart"</button>
+      }
     </section>
   </div>
+  if @is_chart_open { <ChartDialog on.close={@is_chart_open = false}/> }
 }
 
 const left = Footprint(Pose { start: Point { x: 42.0, y: 14.0 }, heading: 1.6, ankle: 1.1 })

@@ -1,4 +1,5 @@
 import test_tabs { css, open_blank_tab, open_tab }
+import ./history { saved_chart }
 import ./player { yarns }
 
 test "the first screen's examples are what their captions say" with test_tabs {
@@ -14,10 +15,12 @@ test "the first screen's examples are what their captions say" with test_tabs {
 
 test "the way in is wholly inside any window, however small" with test_tabs {
   set_time_limit(120s)
+  history = each("\{}", saved_chart(10, 40_000, 1, 9))
   for width in [320, 427, 544, 545] {
     for height in [200, 267, 400, 481] {
       tab = open_blank_tab()
       tab.resize(width, height)
+      tab.store(:local, "history", history)
       tab.visit("/")
       button = tab.bounding_box("Start the wash")
       expect not tab.overflows_horizontally(css("html"))

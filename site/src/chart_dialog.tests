@@ -1,0 +1,38 @@
+import test_tabs { css, open_tab }
+import ./chart_view { flawless_chart }
+import ./player { charted_washes, finish_wash, near_twin_counts, read_chart, start_wash }
+
+with test_tabs
+
+test "after a reload, the first screen opens the same chart, and closes it again" {
+  expect not open_tab("/").is_visible("Your eye chart")
+  tab = start_wash()
+  finish_wash(tab, 2s)
+  tab.reload()
+  expect read_chart(tab) == []
+  tab.click("Your eye chart")
+  expect read_chart(tab) == flawless_chart
+  expect charted_washes(tab) == ["10.0 s 0 slips in 60 chances"]
+  if each(true, false) { tab.click("Close") } else { tab.press("escape") }
+  expect read_chart(tab) == [] and tab.is_focused("Your eye chart")
+}
+
+test "a history from before the chart keeps all that it holds, and the chart starts empty" {
+  tab = open_tab("/")
+  tab.store(:local, "muted", "true")
+  tab.store(
+    :local,
+    "history",
+    `{"washes":3,"best_ms":40000,"skips":{"cuff":0,"heel":2,"toe":1,"pattern":0},`
+      + `"last_heap_skips":{"cuff":0,"heel":0,"toe":1,"pattern":0}}`,
+  )
+
+  tab.reload()
+  expect tab.is_visible("Your best time is 40.0 s.") and not tab.is_visible("Your eye chart")
+  tab.click("Start the wash")
+  expect near_twin_counts(tab) == [1, 1, 2, 1]
+  finish_wash(tab, 10s)
+  expect charted_washes(tab) == ["50.0 s 0 slips in 65 chances"]
+  expect tab.texts(css(".all-time"))
+    == ["Over 4 washes, you've skipped heels most. Your best time is 40.0 s."]
+}
