@@ -118,13 +118,7 @@ fn announce(latest: News) {
 
 fn remember() {
   current = @wash else return
-  (last_heap_skips, ms, skips) = (copy current.hunt.skips, current.time().ms(), current.skips())
-  score = current.score()
-  is_finished = current.is_on_last_heap() and current.hunt.is_solved
-  @is_new_best = @saved.change(it => {
-    it.last_heap_skips = last_heap_skips
-    is_finished and it.add_wash(ms, skips, score)
-  })
+  @is_new_best = @saved.change(it => it.record(current))
 }
 
 pub fn put_down() {

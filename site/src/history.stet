@@ -4,6 +4,7 @@ import ./chart { Chart, ChartedWash }
 import ./score { Score }
 import ./sock { Feature }
 import ./tally { Tally }
+import ./wash { Wash }
 
 pub data History {
   washes: Size = 0,
@@ -38,8 +39,29 @@ fn could_be_played(wash: ChartedWash) -> Bool {
     and Feature.all.all(feature => wash.score.chances.at(feature) <= most_chances)
 }
 
+// Takes note of a wash in which two socks have just been matched, rightly or not. Returns true if
+// that finished it, in a new best time.
+pub fn History.record(edit self, wash: Wash) -> Bool {
+  spec is_finished = wash.earlier.size == 4 and wash.hunt.is_solved
+  claim if wash.practicing is not none {
+    identical(self, old self) and not result
+  } else if is_finished {
+    @washes == old @washes + 1
+      and @last_heap_skips == wash.hunt.skips
+      and @chart.washes.first()?.score == wash.score()
+  } else {
+    identical(self, History { ..old self, last_heap_skips: wash.hunt.skips }) and not result
+  }
+
+  if wash.practicing is not none { return false }
+  @last_heap_skips = wash.hunt.skips
+  wash.is_on_last_heap()
+    and wash.hunt.is_solved
+    and @add_wash(wash.time().ms(), wash.skips(), wash.score())
+}
+
 // Returns true if this wash beat the best of the earlier ones.
-pub fn History.add_wash(edit self, ms: Int, skips: Tally, score: Score) -> Bool {
+fn History.add_wash(edit self, ms: Int, skips: Tally, score: Score) -> Bool {
   claim @best_ms == min(ms, old @best_ms else ms)
   claim result == (old @best_ms is some(best) and ms < best)
   claim @washes == old @washes + 1 and @last_heap_skips == old @last_heap_skips

@@ -56,3 +56,20 @@ test "every recipe that a player can reach can be knitted" {
     }
   }
 }
+
+// So the tests that those can be knitted, and that their true pair doesn't stand out, cover it too.
+test "a practice has no recipe that a wash can't reach" {
+  set_time_limit(120s)
+  extra = Tally.one(each(Feature.all))
+  var recipes = Set.of([Recipe.first(extra)])
+  for cleared in 0..heaps_per_wash {
+    reachable = reachable_recipes(cleared)
+    var following = Set<Recipe>()
+    for recipe in recipes {
+      expect reachable.has(in_order(recipe))
+      for skips in every_way_to_play() { following.add(recipe.next(skips.plus(extra))) }
+    }
+
+    recipes = following
+  }
+}

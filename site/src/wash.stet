@@ -12,7 +12,13 @@ import ./tally { Tally }
 import ./tossing { toss }
 
 // The sock at each position in the hunt's heap lies at the same position in the pile.
-pub type Wash { pub readonly earlier: List<Hunt>, pub readonly hunt: Hunt, pub readonly pile: Pile }
+pub type Wash {
+  pub readonly earlier: List<Hunt>,
+  pub readonly hunt: Hunt,
+  pub readonly pile: Pile,
+  // A practice is a wash that dwells on one feature. This is none in an ordinary one.
+  pub readonly practicing: Feature?,
+}
   claim @pile.layers.size == @hunt.heap.socks.size
   // There are at most five heaps, which grow from 12 socks to 24, and none is left unsolved.
   claim @earlier.size < 5 and @hunt.heap.socks.size == 12 + 3 * @earlier.size
@@ -20,21 +26,36 @@ pub type Wash { pub readonly earlier: List<Hunt>, pub readonly hunt: Hunt, pub r
 
 // `skips` are from the last heap that the player searched, and `aspect` is the shape of her screen.
 pub fn Wash.new(skips: Tally, aspect: F64, edit rng: Rng) -> Wash {
-  claim result.earlier.is_empty() and is_untouched(result.hunt)
+  claim result.earlier.is_empty() and is_untouched(result.hunt) and result.practicing is none
   claim every feature: Feature {
     near_twin_pairs(result.hunt.heap, feature) == if skips.at(feature) > 0 { 2 } else { 1 }
   }
 
-  deal([], Recipe.first(skips), aspect, edit rng)
+  deal([], Recipe.first(skips), none, aspect, edit rng)
 }
 
-fn deal(take earlier: List<Hunt>, recipe: Recipe, aspect: F64, edit rng: Rng) -> Wash {
+pub fn Wash.practice(practiced: Feature, aspect: F64, edit rng: Rng) -> Wash {
+  claim result.earlier.is_empty() and is_untouched(result.hunt) and result.practicing == practiced
+  claim every feature: Feature {
+    near_twin_pairs(result.hunt.heap, feature) == if feature == practiced { 2 } else { 1 }
+  }
+
+  deal([], Recipe.first(Tally.one(practiced)), practiced, aspect, edit rng)
+}
+
+fn deal(
+  take earlier: List<Hunt>,
+  recipe: Recipe,
+  practicing: Feature?,
+  aspect: F64,
+  edit rng: Rng,
+) -> Wash {
   proved require earlier.size < 5 and recipe.size == 12 + 3 * earlier.size
   proved require every hunt in earlier { hunt.is_solved }
   claim result.hunt.heap.near_twins() == recipe.near_twins
 
   heap = knit(recipe.size, recipe.near_twins, edit rng) else panic("a heap couldn't be knitted")
-  Wash { earlier, hunt: Hunt(heap), pile: toss(recipe.size, aspect, edit rng) }
+  Wash { earlier, hunt: Hunt(heap), pile: toss(recipe.size, aspect, edit rng), practicing }
 }
 
 pub fn Wash.load(self) -> Load { Load.all[@earlier.size] }
@@ -90,34 +111,51 @@ pub fn Wash.score(self) -> Score {
   add_up(@hunts().map(hunt => Score.of(hunt)))
 }
 
+// The skips that the next heap is dealt by. A practice adds one, which is counted nowhere else.
+pub fn Wash.skips_to_deal_by(self) -> Tally {
+  claim every feature: Feature {
+    result.at(feature) == @hunt.skips.at(feature) + if @practicing == feature { 1 } else { 0 }
+  }
+
+  feature = @practicing else return @hunt.skips
+  @hunt.skips.plus(Tally.one(feature))
+}
+
 pub fn Wash.next_recipe(self) -> Recipe {
-  Recipe { size: @hunt.heap.socks.size, near_twins: @hunt.heap.near_twins() }.next(@hunt.skips)
+  Recipe { size: @hunt.heap.socks.size, near_twins: @hunt.heap.near_twins() }.next(
+    @skips_to_deal_by()
+  )
 }
 
 // Returns none if the pair hasn't been found yet, or if this heap is the last.
 pub fn Wash.with_next_heap(self, aspect: F64, edit rng: Rng) -> Wash? {
   claim (result is none) == (not @hunt.is_solved or @is_on_last_heap())
   claim if result is some(next) {
-    identical(next.earlier, @earlier + [@hunt]) and is_untouched(next.hunt)
+    identical(next.earlier, @earlier + [@hunt])
+      and is_untouched(next.hunt)
+      and next.practicing == @practicing
   }
 
-  // The next heap has more near twins in each feature that was skipped, or in all if none was. In
-  // any other feature it has just as many as this one.
-  spec is_flawless = every feature: Feature { @hunt.skips.at(feature) <= 0 }
+  // The next heap has more near twins in each feature that was skipped or is being practiced, or in
+  // all if there's no such feature. In any other it has just as many as this one.
+  spec gets_more =
+    Feature.all.filter(feature => @hunt.skips.at(feature) > 0 or @practicing == feature)
   claim if result is some(next) {
     every feature: Feature {
       spec added = near_twin_pairs(next.hunt.heap, feature) - near_twin_pairs(@hunt.heap, feature)
-      if is_flawless or @hunt.skips.at(feature) > 0 { added > 0 } else { added == 0 }
+      if gets_more.is_empty() or gets_more.has(feature) { added > 0 } else { added == 0 }
     }
   }
 
   if not @hunt.is_solved or @is_on_last_heap() { return none }
-  deal(@hunts(), @next_recipe(), aspect, edit rng)
+  deal(@hunts(), @next_recipe(), @practicing, aspect, edit rng)
 }
 
 // No sock moves, and the heaps that are finished stay as they were.
 spec fn changes_only_the_hunt(before: Wash, after: Wash) -> Bool {
-  identical(after.earlier, before.earlier) and identical(after.pile, before.pile)
+  identical(after.earlier, before.earlier)
+    and identical(after.pile, before.pile)
+    and after.practicing == before.practicing
 }
 
 pub fn Wash.tap(edit self, at: Int) -> Outcome {

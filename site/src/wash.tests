@@ -64,3 +64,38 @@ test "over many deals, the true pair lies like any other two socks" {
   expect [upper_half, outer_half, flipped].all(times => (times - 120).abs() <= 30)
   expect [same_side_up, close_together].all(times => (times - 57).abs() <= 23)
 }
+
+test "a flawless practice adds near twins of just its own kind, and counts no skip" {
+  practiced = each(Feature.all)
+  var rng = random.new(1)
+  var wash = Wash.practice(practiced, 1.0, edit rng)
+  for twins in [2, 6, 10, 14, 18] {
+    expect wash.hunt.heap.near_twins()
+      == Tally.by(feature => if feature == practiced { twins } else { 1 })
+    solve(edit wash)
+    wash = wash.with_next_heap(1.0, edit rng) else wash
+  }
+
+  expect (wash.time(), wash.false_matches(), wash.skips()) == (0s, 0, Tally {})
+  expect wash.score().chances.at(practiced) == 50 and wash.score().slips == Tally {}
+}
+
+// With three features to share four new near twins, the one that was skipped most gets two.
+test "a practice's extra skip is added to the real ones" {
+  (mistakes, expected) = each(
+    (Tally { toe: 1 }, Tally { cuff: 1, heel: 4, toe: 3, pattern: 1 }),
+    (Tally { cuff: 1, toe: 1 }, Tally { cuff: 3, heel: 3, toe: 2, pattern: 1 }),
+    (Tally { cuff: 1, heel: 1, toe: 1 }, Tally { cuff: 2, heel: 4, toe: 2, pattern: 1 }),
+    (Tally { cuff: 1, heel: 1, toe: 3 }, Tally { cuff: 2, heel: 3, toe: 3, pattern: 1 }),
+  )
+
+  var rng = random.new(1)
+  var wash = Wash.practice(:heel, 1.0, edit rng)
+  for feature in Feature.all {
+    for _ in 0..mistakes.at(feature) { fall_for(edit wash, feature) }
+  }
+
+  solve(edit wash)
+  next = wash.with_next_heap(1.0, edit rng) else panic("the practice ended early")
+  expect next.hunt.heap.near_twins() == expected and next.skips() == mistakes
+}
