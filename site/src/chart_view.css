@@ -30,7 +30,7 @@ li {
 
 .features {
   display: grid;
-  grid-template-columns: auto 1fr auto;
+  grid-template-columns: auto 1fr auto auto;
   gap: 0.6rem 0.8rem;
 }
 
@@ -49,6 +49,12 @@ li {
   text-align: right;
 }
 
+button {
+  min-height: 2.25rem;
+  padding-inline: 0.7rem;
+  font-size: 0.85rem;
+}
+
 .washes {
   columns: 14rem 2;
   font-size: 0.9rem;
@@ -61,14 +67,23 @@ li {
   font-variant-numeric: tabular-nums;
 }
 
-/* With no room for it all on one line, a feature's bar goes below its words. */
+/* With no room for it all on one line, a feature's bar and button go below its words. */
 @container (max-width: 32rem) {
   .features li {
-    grid-template-columns: auto 1fr;
-    gap: 0.15rem 0.6rem;
+    grid-template-columns: auto 1fr 8.75rem;
+    gap: 0.1rem 0.4rem;
+  }
+
+  .slips {
+    grid-area: 1 / 2 / auto / -1;
+    font-size: 0.9rem;
   }
 
   .features li > :global(.track) {
-    grid-area: 2 / 1 / auto / -1;
+    grid-area: 2 / 1 / auto / 3;
+  }
+
+  button {
+    padding-inline: 0;
   }
 }

@@ -2,6 +2,7 @@
 import ./blind_spots { blind_spots, weakest_first }
 import ./chart { Chart }
 import ./findings { verdict }
+import ./game
 import ./ranking_view { Bar }
 import ./score { Score }
 import ./sock { Feature }
@@ -25,6 +26,7 @@ pub view EyeChart(chart: Chart) {
           <span class="slips">
             {words.slips(@score.slips.at(feature), @score.chances.at(feature))}
           </span>
+          <button on.click={game.start(practicing: feature)}>"Practice {feature.name}s"</button>
         </li>
       }
     </ol>

@@ -3,6 +3,7 @@ import random { Rng }
 import storage
 import ./history { History, read_history }
 import ./news { News }
+import ./sock { Feature }
 import ./sound
 import ./wash { Wash }
 
@@ -51,10 +52,24 @@ action settle() {
   await sleep(500ms)
 }
 
-pub fn start() {
+// Starts a practice of this feature, or else an ordinary wash.
+pub fn start(practicing: Feature? = none) {
   if @stage == :reporting and settle.running { return }
   var rng = new_rng()
-  begin(Wash(@history.last_heap_skips, heap_aspect(), edit rng))
+  begin(match practicing {
+    some(feature) => Wash.practice(feature, heap_aspect(), edit rng)
+    none => Wash(@history.last_heap_skips, heap_aspect(), edit rng)
+  })
+}
+
+pub fn start_over() {
+  current = @wash else return
+  start(practicing: current.practicing)
+}
+
+pub fn stop_practicing() {
+  @wash = none
+  @stage = :playing
 }
 
 pub fn deal_next_heap() {

@@ -3,7 +3,6 @@ import fields
 import extra/data_table
 import ./hunt { Hunt }
 import ./loads { Load }
-import ./sock { Feature }
 import ./words
 
 pub data HeapRow {
@@ -20,7 +19,7 @@ pub HeapRow is fields.Fields
 
 fn row_for(hunt: Hunt, load: Load) -> HeapRow {
   twins = hunt.heap.near_twins()
-  skipped = Feature.all.filter(feature => hunt.skips.at(feature) > 0)
+  skipped = hunt.skips.above_zero()
   HeapRow {
     heap: load.title,
     cuff: twins.cuff,

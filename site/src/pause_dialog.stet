@@ -14,7 +14,10 @@ pub view PauseDialog() {
       </div>
       <div class="row">
         <button class="primary" autofocus on.click={game.resume()}>"Keep looking"</button>
-        <button on.click={game.start()}>"Start over"</button>
+        <button on.click={game.start_over()}>"Start over"</button>
+        if game.wash?.practicing is not none {
+          <button on.click={game.stop_practicing()}>"Stop practicing"</button>
+        }
       </div>
     </div>
   </dialog.Dialog>

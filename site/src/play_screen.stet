@@ -18,7 +18,11 @@ pub view PlayScreen(wash: Wash) {
   <div class="play">
     <header>
       <hgroup>
-        <h1>{wash.load().title}</h1>
+        if wash.practicing is some(feature) {
+          <h1 class="practice">{words.practice(feature)}</h1>
+        } else {
+          <h1>{wash.load().title}</h1>
+        }
         <p>"Heap {wash.earlier.size + 1} of {heaps_per_wash} · {wash.pile.layers.size} socks"</p>
       </hgroup>
       <div class="line"><Clothesline pairs={wash.pairs()}/></div>

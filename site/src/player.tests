@@ -1,6 +1,7 @@
 // A player for the page tests, who knows only what the page shows.
 import test_tabs { BrowserTab, css, open_tab, wait }
 import ./geometry { Point }
+import ./history { saved_chart }
 import ./loads { Yarn }
 import ./samples { one_of_each }
 
@@ -11,6 +12,16 @@ pub fn start_wash() -> BrowserTab {
   tab = open_tab("/")
   tab.store(:local, "muted", "true")
   tab.click("Start the wash")
+  tab
+}
+
+// Starts from the first screen, with one wash on the chart. `part` is a word such as "heel".
+pub fn start_practice(part: Str) -> BrowserTab {
+  tab = open_tab("/")
+  tab.store(:local, "muted", "true")
+  tab.store(:local, "history", saved_chart(1, 40_000, 1, 9))
+  tab.click("Your eye chart")
+  tab.click("Practice {part}s")
   tab
 }
 

@@ -57,7 +57,7 @@ pub fn Recipe.next(self, skips: Tally) -> Recipe {
 // The new near twins are split among the skipped features, or among all four if none was skipped.
 // Any that's left over goes to the one that was skipped most.
 fn share_for(feature: Feature, skips: Tally) -> Int {
-  skipped = skips.features_above_zero()
+  skipped = skips.above_zero().size
   if skipped == 0 { return added_near_twins / Feature.all.size }
   if skips.at(feature) <= 0 { return 0 }
 

@@ -4,7 +4,7 @@ import widgets/toasts
 import ./chart_view { EyeChart }
 import ./clothesline { Clothesline }
 import ./diagram { Diagram }
-import ./findings { habit, headline, what_was_skipped }
+import ./findings { habit, headline, practice_headline, what_was_skipped }
 import ./game
 import ./heap_table { HeapTable }
 import ./history { History }
@@ -20,7 +20,12 @@ pub view ReportScreen(wash: Wash) {
     <section class="panel findings">
       <Diagram sock={wash.hunt.puppet()} load={wash.load()} skips={@skips}/>
       <div class="stack">
-        <h1 tabindex="-1" autofocus>{headline(@skips)}</h1>
+        <h1 tabindex="-1" autofocus>
+          match wash.practicing {
+            some(feature) => "{practice_headline(wash.score(), feature)}"
+            none => "{headline(@skips)}"
+          }
+        </h1>
         <p class="summary">
           "Five pairs in " <strong>{words.time(wash.time())}</strong> ", with "
           <strong>{wash.false_matches().with_noun("false match", "false matches")}</strong> "."
@@ -30,7 +35,13 @@ pub view ReportScreen(wash: Wash) {
         <Ranking skips={@skips}/>
         <div class="row">
           <button class="primary" on.click={game.start()}>"Wash again"</button>
-          <button on.click={await share(wash)}><Icon name={icons.clipboard}/>"Copy result"</button>
+          if wash.practicing is not none {
+            <button on.click={game.start_over()}>"Practice again"</button>
+          } else {
+            <button on.click={await share(wash)}>
+              <Icon name={icons.clipboard}/>"Copy result"
+            </button>
+          }
         </div>
         if game.history.washes > 1 { <AllTime history={game.history}/> }
       </div>
@@ -40,7 +51,13 @@ pub view ReportScreen(wash: Wash) {
       <h2>"How the laundry fought back"</h2>
       <p class="muted">
         "Near twins are two socks that differ in just one feature, with the true pair counted as "
-        "one sock. Each heap had more of the kinds that you'd skipped in the one before."
+        "one sock. "
+        if wash.practicing is some(feature) {
+          "Each heap had more {feature.name} twins than the one before, and more of any other kind "
+          "that you'd skipped there."
+        } else {
+          "Each heap had more of the kinds that you'd skipped in the one before."
+        }
       </p>
       <HeapTable hunts={wash.hunts()}/>
     </section>

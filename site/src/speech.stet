@@ -55,14 +55,29 @@ fn memory(wash: Wash, feature: Feature) -> Text {
 }
 
 fn forecast(wash: Wash) -> Text {
+  skipped = wash.hunt.skips.above_zero()
+  if wash.practicing is not none { return practice_forecast(wash, skipped) }
   if wash.is_on_last_heap() {
     return "That's the whole wash, and I know how you look at socks."
   }
 
-  skipped = Feature.all.filter(feature => wash.hunt.skips.at(feature) > 0)
   if skipped.is_empty() {
     return "No false matches! Next, a few more near twins of every kind."
   }
 
   "You skipped {words.plurals(skipped)}. The next heap has more near twins that differ only there."
+}
+
+// The next heap is dealt by an extra skip, for which the player isn't blamed.
+fn practice_forecast(wash: Wash, skipped: [Feature]) -> Text {
+  if wash.is_on_last_heap() { return "That's the whole practice. Let's see how it went." }
+
+  review = if skipped.is_empty() {
+    "No false matches!"
+  } else {
+    "You skipped {words.plurals(skipped)}."
+  }
+
+  promised = words.plurals(wash.skips_to_deal_by().above_zero())
+  "{review} The next heap has more near twins in {promised}."
 }

@@ -26,7 +26,7 @@ pub fn Tally.plus(self, other: Tally) -> Tally {
 
 pub fn Tally.total(self) -> Int { @cuff + @heel + @toe + @pattern }
 
-pub fn Tally.features_above_zero(self) -> Int { Feature.all.count(feature => @at(feature) > 0) }
+pub fn Tally.above_zero(self) -> List<Feature> { Feature.all.filter(feature => @at(feature) > 0) }
 
 // Of several that tie, this is the first.
 pub fn Tally.highest(self) -> Feature {

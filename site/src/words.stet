@@ -32,4 +32,11 @@ pub fn slips(count: Int, chances: Int) -> Text {
 expect slips(1, 19) == "1 slip in 19 chances"
 expect slips(0, 1) == "0 slips in 1 chance"
 
+// Such as "Heel practice".
+pub fn practice(feature: Feature) -> Text {
+  "{feature.name[..1].upper_ascii()}{feature.name[1..]} practice"
+}
+
+expect practice(:pattern) == "Pattern practice"
+
 pub fn seconds(duration: Duration) -> Text { "{duration.ms() / 1000} s" }
