@@ -1,6 +1,8 @@
-import test_tabs { css, open_tab }
+import test_tabs { css, open_tab, wait }
 import ./chart_view { flawless_chart }
+import ./history { saved_chart }
 import ./player { charted_washes, finish_wash, near_twin_counts, read_chart, start_wash }
+import ./report_screen { is_cramped }
 
 with test_tabs
 
@@ -35,4 +37,20 @@ test "a history from before the chart keeps all that it holds, and the chart sta
   expect charted_washes(tab) == ["50.0 s 0 slips in 65 chances"]
   expect tab.texts(css(".all-time"))
     == ["Over 4 washes, you've skipped heels most. Your best time is 40.0 s."]
+}
+
+test "in any window, the fullest chart opens at its heading, and doesn't scroll sideways" {
+  set_time_limit(120s)
+  (width, height) = each((320, 200), (320, 568), (600, 400), (1280, 800))
+  tab = open_tab("/")
+  tab.resize(width, height)
+  tab.store(:local, "history", saved_chart(10, 640_000, 49, 50))
+  tab.click("Your eye chart")
+  wait(1s)
+  expect not is_cramped(tab, ".features li > *, .washes li")
+  (dialog, heading) = (tab.bounding_box(css("dialog")), tab.bounding_box(css(".chart h2")))
+  expect 0.0 <= dialog.x and dialog.x + dialog.width <= F64(width)
+  expect 0.0 <= heading.y and heading.y + heading.height <= F64(height)
+  tab.click("Practice patterns")
+  expect tab.is_visible("Pattern practice")
 }

@@ -56,22 +56,27 @@ button {
 }
 
 .washes {
-  columns: 14rem 2;
   font-size: 0.9rem;
   list-style: none;
 }
 
 .washes strong {
   display: inline-block;
-  min-width: 3.8em;
+  min-width: 4.6em;
   font-variant-numeric: tabular-nums;
 }
 
 /* With no room for it all on one line, a feature's bar and button go below its words. */
 @container (max-width: 32rem) {
   .features li {
-    grid-template-columns: auto 1fr 8.75rem;
+    grid-template-columns: auto 1fr 9.25rem;
     gap: 0.1rem 0.4rem;
+  }
+
+  h2 + p,
+  .washes {
+    font-size: 0.85rem;
+    line-height: 1.35;
   }
 
   .slips {

@@ -30,7 +30,7 @@ pub view EyeChart(chart: Chart) {
         </li>
       }
     </ol>
-    <h3>"Your latest washes, newest first"</h3>
+    <h3>"Washes, newest first"</h3>
     <ol class="washes">
       for i, wash in chart.washes key i {
         <li>

@@ -49,5 +49,5 @@ pub view HeapTable(hunts: [Hunt]) {
   ]
   live table = data_table.table(@rows, row => row.heap, @columns)
 
-  <data_table.Table table={@table} label="The five heaps"/>
+  <data_table.Table table={@table} label="The five heaps" class="heaps" cards={false}/>
 }

@@ -4,3 +4,11 @@
     display: none;
   }
 }
+
+/* A short window has room for only two rows of buttons. */
+@media (max-height: 20rem) {
+  button {
+    padding-inline: 0.5rem;
+    font-size: 0.8rem;
+  }
+}

@@ -265,3 +265,12 @@ aside {
     white-space: nowrap;
   }
 }
+
+/* What's being practiced takes two lines before it's cut short. */
+@media (max-width: 26rem) {
+  h1.practice {
+    font-size: 0.9rem;
+    line-height: 1.05;
+    white-space: normal;
+  }
+}

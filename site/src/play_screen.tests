@@ -1,5 +1,5 @@
 import test_tabs { BoundingBox, BrowserTab, css, open_blank_tab, wait }
-import ./player { fall_for, find_pair, parts, solve, start_wash }
+import ./player { fall_for, find_pair, parts, solve, start_practice, start_wash }
 
 with test_tabs
 
@@ -84,14 +84,18 @@ fn faults_in_layout(tab: BrowserTab, window: BoundingBox) -> List<Text> {
   // The puppet leans out of its frame. What's clipped is left out, since its box is larger.
   drawn = tab.bounding_boxes(css(".bubble, .puppet, .puppet .body > path, .puppet .jaw"))
   if drawn.any(box => box.overlaps(heap)) { faults.push("the heap is covered") }
-  if tab.overflows_horizontally(css("html, .clock, .step")) { faults.push("something spills") }
+  if tab.overflows_horizontally(css("html, .clock, .step, .practice")) {
+    faults.push("something spills")
+  }
+
   faults
 }
 
 test "in any window, the heap has half of each side, and the controls are in sight and clear of it" {
   set_time_limit(5m)
-  tab = start_wash()
-  if each(false, true) {
+  (is_practice, is_over) = each((false, false), (false, true), (true, false))
+  tab = if is_practice { start_practice("pattern") } else { start_wash() }
+  if is_over {
     // The last find has the widest button.
     for _ in 0..4 {
       solve(tab)
@@ -142,9 +146,10 @@ test "in any window, the puppet's longest speech can be read to its end, and the
   expect tab.bounding_box(css(".bubble strong")).y >= tab.bounding_box(css(".bubble")).y
 }
 
-test "in a small window, a pause shows both of its buttons" {
+test "in a small window, a pause shows all of its buttons" {
+  set_time_limit(120s)
   (width, height) = each((320, 200), (320, 320), (427, 267), (640, 200))
-  tab = start_wash()
+  tab = if each(false, true) { start_practice("toe") } else { start_wash() }
   tab.resize(width, height)
   tab.click("Pause")
   wait(1s)

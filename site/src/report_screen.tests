@@ -1,4 +1,5 @@
 import test_tabs { BrowserTab, css }
+import ./history { saved_chart }
 import ./player {
   clock, find_pair, finish_wash, near_twin_counts, pairs_differing_in, parts, read_heap, solve,
   start_wash, tap,
@@ -139,4 +140,35 @@ test "the heading, the copied result and the count of all washes tell of the sam
 
   sentences = tab.texts(css("h1, .all-time")) + [tab.copied() else panic("nothing was copied")]
   expect sentences.map(gist) == [expected, expected, expected]
+}
+
+// Whether anything that's shown spills sideways, or lies on top of something else.
+pub fn is_cramped(tab: BrowserTab, boxes_of: Str) -> Bool {
+  boxes = tab.bounding_boxes(css(boxes_of))
+  for i, box in boxes {
+    if boxes[..i].any(other => other.overlaps(box)) { return true }
+  }
+
+  tab.overflows_horizontally(css("html, dialog, .panel, .chart, .heaps, {boxes_of}"))
+}
+
+test "from 320 pixels up, the fullest chart and table are compact, and don't scroll sideways" {
+  set_time_limit(120s)
+  tab = start_wash()
+  tab.store(:local, "history", saved_chart(10, 640_000, 49, 50))
+  finish_wash(tab, 61s, mistakes: List.filled(5, ["cuff heel toe pattern"]))
+  var faults = List<Text>()
+  for width in [320, 360, 390, 480, 544, 580, 600, 640, 704, 705, 768, 769, 865, 1280] {
+    tab.resize(width, 700)
+    if is_cramped(tab, "th, td") { faults.push("{width}: the table is cramped") }
+    if is_cramped(tab, ".features li > *, .washes li") {
+      faults.push("{width}: the chart is cramped")
+    }
+
+    if tab.bounding_box(css("table")).height > 340.0 { faults.push("{width}: the table is long") }
+    if tab.bounding_box(css(".chart")).height > 700.0 { faults.push("{width}: the chart is long") }
+    expect tab.texts(css("th")).size == 7 and tab.texts(css("td")).size == 35
+  }
+
+  expect faults == []
 }
