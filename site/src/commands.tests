@@ -1,5 +1,5 @@
 import test_tabs { BrowserTab, css, wait }
-import ./player { ask_for_hint, clock, find_pair, sock, solve, start_wash }
+import ./player { ask_for_hint, clock, find_pair, sock, solve, start_practice, start_wash }
 
 with test_tabs
 
@@ -224,4 +224,18 @@ test "an arrow with Alt, Ctrl or Command is left to the browser, but one with Sh
   expect tab.is_focused("The heap")
   tab.press("shift+{arrow}")
   expect is_on_live_sock(tab)
+}
+
+test "a key that's held down on Stop practicing, or on Your eye chart, presses nothing else" {
+  set_time_limit(60s)
+  key = each("enter", "space")
+  tab = start_practice("toe")
+  _ = tab.bounding_box(css(".heap"))
+  tab.click("Pause")
+  tab.focus("Stop practicing")
+  hold(tab, key, 3)
+  expect tab.is_visible("Start the wash")
+  tab.focus("Your eye chart")
+  hold(tab, key, 3)
+  expect tab.is_visible("No blind spot yet")
 }
