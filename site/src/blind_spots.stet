@@ -1,15 +1,28 @@
 // What slips and chances say about the player's eye, once luck is allowed for.
 import ./score { Score }
 import ./sock { Feature }
+import ./tally { Tally }
 
 const fewest_slips = 3
 
 // A feature's fair share is all the slips, times its chances, over all the chances. A blind spot
 // exceeds that by at least twice its square root. Both sides are multiplied by all the chances and
 // then squared, so that no rounding decides a close call.
-fn is_blind_spot(score: Score, feature: Feature) -> Bool {
-  (slips, all_chances) = (score.slips.at(feature), score.chances.total())
-  share = score.slips.total() * score.chances.at(feature)
+spec fn is_blind_spot(slips: Int, chances: Int, all_slips: Int, all_chances: Int) -> Bool {
+  opaque
+
+  spec excess = slips * all_chances - all_slips * chances
+  slips >= 3 and excess >= 0 and excess * excess >= 4 * (all_slips * chances) * all_chances
+}
+
+fn is_beyond_luck(slips: Int, chances: Int, all_slips: Int, all_chances: Int) -> Bool {
+  require 0 <= slips <= min(chances, all_slips) and chances <= all_chances
+  claim result == is_blind_spot(slips, chances, all_slips, all_chances)
+
+  // She's never told of a feature in which she slips no more often than she does overall.
+  claim if result { slips * all_chances > all_slips * chances }
+
+  share = all_slips * chances
   excess = slips * all_chances - share
   slips >= fewest_slips and excess >= 0 and excess * excess >= 4 * share * all_chances
 }
@@ -18,34 +31,78 @@ pub fn blind_spots(score: Score) -> List<Feature> {
   spec all_slips = Feature.all.sum(feature => score.slips.at(feature))
   spec all_chances = Feature.all.sum(feature => score.chances.at(feature))
   claim every feature: Feature {
-    spec (slips, chances) = (score.slips.at(feature), score.chances.at(feature))
-    spec excess = slips * all_chances - all_slips * chances
     result.has(feature)
-      == (slips >= 3 and excess >= 0 and excess * excess >= 4 * (all_slips * chances) * all_chances)
+      == is_blind_spot(score.slips.at(feature), score.chances.at(feature), all_slips, all_chances)
   }
 
-  // She's never told of a feature in which she slips no more often than she does overall.
-  claim every feature: Feature {
-    if result.has(feature) {
-      score.slips.at(feature) * all_chances > all_slips * score.chances.at(feature)
-    }
-  }
-
-  Feature.all.filter(feature => is_blind_spot(score, feature))
+  (slips, chances) = (score.slips, score.chances)
+  Feature.all.filter(feature => {
+    is_beyond_luck(slips.at(feature), chances.at(feature), slips.total(), chances.total())
+  })
 }
 
 // Whether one feature has more slips per chance than another. With no chances, it counts as 0 in 1.
-pub fn slips_more_often(score: Score, one: Feature, other: Feature) -> Bool {
+spec fn is_weaker(score: Score, one: Feature, other: Feature) -> Bool {
+  opaque
+
   score.slips.at(one) * max(score.chances.at(other), 1)
     > score.slips.at(other) * max(score.chances.at(one), 1)
 }
 
-// All four features, from the most slips per chance to the fewest.
+fn slips_more_often(score: Score, one: Feature, other: Feature) -> Bool {
+  claim result == is_weaker(score, one, other)
+
+  (chances, other_chances) = (max(score.chances.at(one), 1), max(score.chances.at(other), 1))
+  score.slips.at(one) * other_chances > score.slips.at(other) * chances
+}
+
+// If a/b <= c/d and c/d <= e/f, then a/b <= e/f.
+proof fn fractions_are_in_order(a: Int, b: Int, c: Int, d: Int, e: Int, f: Int) {
+  require b > 0 and d > 0 and f > 0
+  claim if a * d <= c * b and c * f <= e * d { a * f <= e * b }
+
+  scaling_keeps_order(a * d, c * b, f)
+  scaling_keeps_order(c * f, e * d, b)
+  scaling_keeps_order(a * f, e * b, d)
+}
+
+// This is what a sort needs of its order.
+proof fn weakness_is_an_order(score: Score, a: Feature, b: Feature, c: Feature) {
+  claim not (is_weaker(score, a, b) and is_weaker(score, b, a))
+  claim if is_weaker(score, a, c) { is_weaker(score, a, b) or is_weaker(score, b, c) }
+
+  fractions_are_in_order(
+    score.slips.at(a),
+    max(score.chances.at(a), 1),
+    score.slips.at(b),
+    max(score.chances.at(b), 1),
+    score.slips.at(c),
+    max(score.chances.at(c), 1),
+  )
+}
+
+// All four features, from the most slips per chance to the fewest. Ties keep their usual order.
 pub fn weakest_first(score: Score) -> List<Feature> {
   claim is_permutation(result, Feature.all)
-  claim every i in 1..result.size { not slips_more_often(score, result[i], result[i - 1]) }
+  claim every i in 1..result.size { not is_weaker(score, result[i], result[i - 1]) }
 
-  var features: List<Feature> = Feature.all
-  features.sort_with((one, other) => slips_more_often(score, one, other))
-  features
+  prove every a: Feature {
+    every b: Feature {
+      every c: Feature {
+        not (is_weaker(score, a, b) and is_weaker(score, b, a))
+          and (not is_weaker(score, a, c) or is_weaker(score, a, b) or is_weaker(score, b, c))
+      }
+    }
+  } by {
+    weakness_is_an_order(score, a, b, c)
+  }
+
+  places = Tally.by(feature => Feature.all.count(other => slips_more_often(score, other, feature)))
+  prove every a: Feature {
+    every b: Feature {
+      if is_weaker(score, a, b) { places.at(a) < places.at(b) }
+    }
+  }
+
+  Feature.all.sorted_by(feature => places.at(feature))
 }

@@ -27,6 +27,7 @@ pub type Hunt {
   searched: Duration = 0s,
 }
   claim if @held is some(at) { 0 <= at < @heap.socks.size }
+  claim every feature: Feature { @skips.at(feature) >= 0 }
   // The puppet remembers its pattern, then its cuff, and then no more.
   claim @hints.size <= 2 and every i, hint in @hints {
     hint == if i == 0 { :pattern } else { :cuff }

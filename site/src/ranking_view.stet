@@ -18,5 +18,7 @@ pub view Ranking(skips: Tally) {
 }
 
 pub view Bar(percent: Int, is_worst: Bool) {
-  <span class="track" class.worst={is_worst}><span class="bar" style.width="{percent}%"></span></span>
+  <span class="track" class.worst={is_worst}>
+    <span class="bar" style.width="{percent}%"></span>
+  </span>
 }

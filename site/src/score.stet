@@ -13,18 +13,49 @@ pub type Score { pub readonly slips: Tally, pub readonly chances: Tally }
 pub Score is Json
 
 // A hint fades many of a heap's near twins, so a heap that had one doesn't count.
+pub spec fn chances_in(hunt: Hunt, feature: Feature) -> Int {
+  opaque
+
+  if hunt.hints.is_empty() { near_twin_pairs(hunt.heap, feature) } else { 0 }
+}
+
+pub spec fn slips_in(hunt: Hunt, feature: Feature) -> Int {
+  opaque
+
+  if hunt.hints.is_empty() { listed_near_twin_pairs(hunt.heap, hunt.confused, feature) } else { 0 }
+}
+
 pub fn Score.of(hunt: Hunt) -> Score {
   claim every feature: Feature {
-    if hunt.hints.is_empty() {
-      result.chances.at(feature) == near_twin_pairs(hunt.heap, feature)
-        and result.slips.at(feature) == listed_near_twin_pairs(hunt.heap, hunt.confused, feature)
-    } else {
-      result.chances.at(feature) == 0 and result.slips.at(feature) == 0
-    }
+    result.slips.at(feature) == slips_in(hunt, feature)
+      and result.chances.at(feature) == chances_in(hunt, feature)
   }
 
   if not hunt.hints.is_empty() { return Score { slips: Tally {}, chances: Tally {} } }
   Score { slips: hunt.heap.near_twins_in(hunt.confused), chances: hunt.heap.near_twins() }
+}
+
+pub fn score_of_all(hunts: [Hunt]) -> Score {
+  claim every feature: Feature {
+    result.slips.at(feature) == hunts.sum(hunt => slips_in(hunt, feature))
+      and result.chances.at(feature) == hunts.sum(hunt => chances_in(hunt, feature))
+  }
+
+  var total = Score { slips: Tally {}, chances: Tally {} }
+  for at, hunt in hunts {
+    invariant every feature: Feature {
+      total.slips.at(feature) == hunts[..at].sum(done => slips_in(done, feature))
+        and total.chances.at(feature) == hunts[..at].sum(done => chances_in(done, feature))
+    }
+
+    score = Score.of(hunt)
+    total = Score {
+      slips: total.slips.plus(score.slips),
+      chances: total.chances.plus(score.chances),
+    }
+  }
+
+  total
 }
 
 pub fn add_up(scores: [Score]) -> Score {

@@ -9,7 +9,9 @@ pub fn Tally.by(count: fn(Feature) -> Int) -> Tally {
   Tally { cuff: count(:cuff), heel: count(:heel), toe: count(:toe), pattern: count(:pattern) }
 }
 
-pub fn Tally.one(feature: Feature) -> Tally { Tally.by(other => if other == feature { 1 } else { 0 }) }
+pub fn Tally.one(feature: Feature) -> Tally {
+  Tally.by(other => if other == feature { 1 } else { 0 })
+}
 
 pub fn Tally.at(self, feature: Feature) -> Int {
   match feature {

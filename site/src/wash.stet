@@ -6,7 +6,7 @@ import ./knitting { knit }
 import ./loads { Load }
 import ./pile { Pile }
 import ./recipe { Recipe, heaps_per_wash }
-import ./score { Score, add_up }
+import ./score { Score, chances_in, score_of_all, slips_in }
 import ./sock { Feature, Sock }
 import ./tally { Tally }
 import ./tossing { toss }
@@ -104,11 +104,11 @@ pub fn Wash.false_matches(self) -> Int {
 pub fn Wash.score(self) -> Score {
   spec hunts = @earlier + [@hunt]
   claim every feature: Feature {
-    result.slips.at(feature) == hunts.sum(hunt => Score.of(hunt).slips.at(feature))
-      and result.chances.at(feature) == hunts.sum(hunt => Score.of(hunt).chances.at(feature))
+    result.slips.at(feature) == hunts.sum(hunt => slips_in(hunt, feature))
+      and result.chances.at(feature) == hunts.sum(hunt => chances_in(hunt, feature))
   }
 
-  add_up(@hunts().map(hunt => Score.of(hunt)))
+  score_of_all(@hunts())
 }
 
 // The skips that the next heap is dealt by. A practice adds one, which is counted nowhere else.
@@ -122,6 +122,17 @@ pub fn Wash.skips_to_deal_by(self) -> Tally {
 }
 
 pub fn Wash.next_recipe(self) -> Recipe {
+  spec is_even = @practicing is none and every feature: Feature { @hunt.skips.at(feature) <= 0 }
+  claim result.size == @hunt.heap.socks.size + 3
+  claim every feature: Feature {
+    spec added = result.near_twins.at(feature) - near_twin_pairs(@hunt.heap, feature)
+    if is_even or @hunt.skips.at(feature) > 0 or @practicing == feature {
+      added > 0
+    } else {
+      added == 0
+    }
+  }
+
   Recipe { size: @hunt.heap.socks.size, near_twins: @hunt.heap.near_twins() }.next(
     @skips_to_deal_by()
   )
@@ -138,12 +149,15 @@ pub fn Wash.with_next_heap(self, aspect: F64, edit rng: Rng) -> Wash? {
 
   // The next heap has more near twins in each feature that was skipped or is being practiced, or in
   // all if there's no such feature. In any other it has just as many as this one.
-  spec gets_more =
-    Feature.all.filter(feature => @hunt.skips.at(feature) > 0 or @practicing == feature)
+  spec is_even = @practicing is none and every feature: Feature { @hunt.skips.at(feature) <= 0 }
   claim if result is some(next) {
     every feature: Feature {
       spec added = near_twin_pairs(next.hunt.heap, feature) - near_twin_pairs(@hunt.heap, feature)
-      if gets_more.is_empty() or gets_more.has(feature) { added > 0 } else { added == 0 }
+      if is_even or @hunt.skips.at(feature) > 0 or @practicing == feature {
+        added > 0
+      } else {
+        added == 0
+      }
     }
   }
 
