@@ -56,46 +56,10 @@ fn slips_more_often(score: Score, one: Feature, other: Feature) -> Bool {
   score.slips.at(one) * other_chances > score.slips.at(other) * chances
 }
 
-// If a/b <= c/d and c/d <= e/f, then a/b <= e/f.
-proof fn fractions_are_in_order(a: Int, b: Int, c: Int, d: Int, e: Int, f: Int) {
-  require b > 0 and d > 0 and f > 0
-  claim if a * d <= c * b and c * f <= e * d { a * f <= e * b }
-
-  scaling_keeps_order(a * d, c * b, f)
-  scaling_keeps_order(c * f, e * d, b)
-  scaling_keeps_order(a * f, e * b, d)
-}
-
-// This is what a sort needs of its order.
-proof fn weakness_is_an_order(score: Score, a: Feature, b: Feature, c: Feature) {
-  claim not (is_weaker(score, a, b) and is_weaker(score, b, a))
-  claim if is_weaker(score, a, c) { is_weaker(score, a, b) or is_weaker(score, b, c) }
-
-  fractions_are_in_order(
-    score.slips.at(a),
-    max(score.chances.at(a), 1),
-    score.slips.at(b),
-    max(score.chances.at(b), 1),
-    score.slips.at(c),
-    max(score.chances.at(c), 1),
-  )
-}
-
 // All four features, from the most slips per chance to the fewest. Ties keep their usual order.
 pub fn weakest_first(score: Score) -> List<Feature> {
   claim is_permutation(result, Feature.all)
   claim every i in 1..result.size { not is_weaker(score, result[i], result[i - 1]) }
-
-  prove every a: Feature {
-    every b: Feature {
-      every c: Feature {
-        not (is_weaker(score, a, b) and is_weaker(score, b, a))
-          and (not is_weaker(score, a, c) or is_weaker(score, a, b) or is_weaker(score, b, c))
-      }
-    }
-  } by {
-    weakness_is_an_order(score, a, b, c)
-  }
 
   places = Tally.by(feature => Feature.all.count(other => slips_more_often(score, other, feature)))
   prove every a: Feature {

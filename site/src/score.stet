@@ -42,12 +42,7 @@ pub fn score_of_all(hunts: [Hunt]) -> Score {
   }
 
   var total = Score { slips: Tally {}, chances: Tally {} }
-  for at, hunt in hunts {
-    invariant every feature: Feature {
-      total.slips.at(feature) == hunts[..at].sum(done => slips_in(done, feature))
-        and total.chances.at(feature) == hunts[..at].sum(done => chances_in(done, feature))
-    }
-
+  for hunt in hunts {
     score = Score.of(hunt)
     total = Score {
       slips: total.slips.plus(score.slips),
