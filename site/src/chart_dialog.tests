@@ -54,3 +54,15 @@ test "in any window, the fullest chart opens at its heading, and doesn't scroll 
   tab.click("Practice patterns")
   expect tab.is_visible("Pattern practice")
 }
+
+test "the largest numbers that a saved chart may have can be shown" {
+  tab = open_tab("/")
+  tab.store(:local, "history", saved_chart(10, 1 << 53, 1_000, 1_000).replace(":9,", ":1000,"))
+  tab.click("Your eye chart")
+  expect read_chart(tab)[..3] == [
+    "Your eye checks toes last",
+    "toes: 10,000 slips in 10,000 chances",
+    "cuffs: 0 slips in 10,000 chances",
+  ]
+  expect charted_washes(tab).size == 10
+}

@@ -49,6 +49,7 @@ pub fn History.record(edit self, wash: Wash) -> Bool {
     @washes == old @washes + 1
       and @last_heap_skips == wash.hunt.skips
       and @chart.washes.first()?.score == wash.score()
+      and @chart.washes[1..] == (old @chart.washes)[..min(old @chart.washes.size, 9)]
   } else {
     identical(self, History { ..old self, last_heap_skips: wash.hunt.skips }) and not result
   }

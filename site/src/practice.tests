@@ -136,3 +136,8 @@ test "a double click on the last button doesn't start a practice" {
   tab.click("Practice heels")
   expect tab.is_visible("Nothing got past your eye")
 }
+
+test "random clicks, keys and reloads break nothing in a practice, or with a chart" {
+  set_time_limit(120s)
+  start_practice("heel").run_random_steps(60)
+}
