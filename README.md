@@ -4,6 +4,8 @@ A sock puppet and its twin are lost in the laundry. Tap the only two socks that 
 
 A false match costs 3 seconds, and counts a *skip* for each feature in which the two socks differ: cuff, heel, toe or pattern. The next heap then has more *near twins*, which are two socks that differ in only one such feature. A hint costs 10 seconds, and has the puppet remember its pattern, and then its cuff. The arrow keys go from sock to sock, Enter picks one up, and P pauses and lists the other keys.
 
+An eye chart of your last ten washes tells a real blind spot from bad luck, and any feature can be practiced.
+
 It's written in Stet, whose pages are experimental. It has been tried only in Chromium.
 
     stet run --watch       # serves it at http://127.0.0.1:8080, and needs Node 22.15 or later
@@ -48,25 +50,31 @@ Each bar has a button that starts a practice of its feature, which is played lik
 | **The pair doesn't stand out.** | Each color of cuff, heel and toe, and each pattern, is on exactly a third of a heap's socks. Until a hint or the find, any sock can be picked up, and the clothesline has only the earlier heaps' pairs. | That over many heaps the pair has no favorite color, pattern, layer, place or side up. That in every recipe that a player can reach, it has a near twin as often as other socks do, to within 15 percentage points. That until a hint or the find, the page treats them like any other socks, and the puppet shows nothing of itself. |
 | **No overlap hides a feature.** | Each sock has 14 discs for its body, and four for its features. No body disc touches a feature disc of a sock below it. | That the discs hold the sock, and its cuff, heel, toe and the pattern on its foot. That the page draws those shapes, in that order, and that a tap goes to the sock that shows there. |
 | **Socks lie bent or flipped, and no two washes are alike.** | | All of it. |
-| **False matches shape the next heap.** | A false match counts a skip for just the features that differ. The wash's next heap has more near twins in each feature that was skipped, and just as many in any other. If none was, it has more in all four. Near twins are counted in pairs, from the socks themselves, with the true pair as one sock. | That the last heap's skips are saved, and reach the next wash. That the puppet's promise about the next heap is kept. |
+| **False matches shape the next heap.** | A false match counts a skip for just the features that differ. The wash's next heap has more near twins in each feature that was skipped or is being practiced, and just as many in any other. If there's no such feature, it has more in all four. Near twins are counted in pairs, from the socks themselves, with the true pair as one sock. | How the new near twins are shared out. That the last heap's skips are saved, and reach the next wash. That the puppet's promise about the next heap is kept. |
 | **Hints are honest.** | There are two, which rule out just the socks with another pattern, and then those with another cuff. So they never rule out the pair. Apart from its cost, a hint changes nothing else, except that a sock that it rules out is put down. | What the puppet says and shows, and which socks fade. |
 | **The arrows always reach a sock.** | Until the pair is found, every arrow picks a sock that no hint has ruled out. After that it picks none. | Which sock that is, and that the arrows can reach every one. That the page hears them wherever the focus is, moves the focus to that sock, and ignores them in a pause. |
-| **The heap has room in any window.** | | All of it, in 168 sizes from 320 by 200 up, at the browser's usual font size. |
+| **The heap has room in any window.** | | All of it, in 168 sizes from 320 by 200 up, at the browser's usual font size. So is the fit of the chart and the table, in 14 widths. |
 | **A wash keeps its score.** | Its heaps have 12, 15, 18, 21 and 24 socks, and each has to be solved before the next. A tap, a hint or passing time moves no sock, and changes no earlier heap. Time that passes is added until the pair is found. The wash's skips and false matches are the sums of its heaps'. | Reading the clock, pausing, the penalties, and adding up the times. |
 | **The report names the right features.** | The features that it picks are those with the most skips, and its bars are in order. | The wording, and all else that the page shows. |
+| **Slips and chances are counted fairly.** | A heap's chances are its near twins, and its slips are those of them that were falsely matched, once each. A heap with a hint has neither. No feature ever has more slips than chances, in a heap, a wash or the chart. | That a saved chart with more slips than chances is set aside. The figures that the page shows. |
+| **The chart allows for luck.** | A finished wash goes to the top of the chart, which keeps the nine before it, and an unfinished one leaves it alone. Its figures are the sums of its washes'. The blind spots are just those that the rule gives, and each has more slips per chance than all four features together. No bar has more slips per chance than the one above it. | The order of ties, each wash's time, and that the chart outlasts a reload. That luck alone seldom makes a blind spot. |
+| **A practice changes nothing that's kept.** | Recording a practice leaves the whole history as it was, and claims no best time. It stays a practice of one feature through all five heaps, and its first has two near twins of that kind and one of each other. The rules above hold for its heaps and its score, so its extra skip is in no count. | That the buttons start, repeat and stop the right thing, and that the page saves a history in no other way. That a practice has no recipe that a wash can't reach, so the tests of a wash's heaps cover it. What the puppet and the report say. |
 
 ### Where the proofs and the tests stop
 
-- **The proofs end at `Wash` and `next_sock`,** which the page calls. They don't cover the state in `game` or any view. `model.tests` plays the page at random beside a plain model of taps, hints, pauses and the clock.
+- **The proofs end at `Wash`, `History`, `blind_spots` and `next_sock`,** which the page calls. They don't cover the state in `game` or any view. `model.tests` plays the page at random beside a plain model of taps, hints, pauses and the clock.
 - **A random search proposes each heap and each place in the pile,** and the rules are checked on every deal. What's proved is that nothing gets past those checks, and not that the searches succeed or end. A test knits every recipe that a player can reach, apart from those that only swap the features around. Another shows that the hardest are found so often that giving up, which would stop the deal with an error, is out of the question.
 - **That near twins are no clue is measured,** over 200 deals of each of those recipes. The pair has a near twin just if a sock picked at random does. The exception is a fifth heap with 17 or 18 near twins of one kind, where the search seldom finds a pair without one, and the pair can be some 10 points ahead. How many near twins a sock has, and of which kinds, isn't evened out.
+- **That luck seldom makes a blind spot is measured,** on charts of one to ten washes, with 1,000 simulated players at each of nine rates. Each falls for every near twin with the same probability, and is dealt the real recipes. At worst about one chart in twenty has a blind spot. That's for any one chart, so over many washes such a player may well see one come and go.
 - **test/pixels.mjs reads the screen's pixels,** in all five heaps of a wide window, and in a first heap on a phone and zoomed in. Every cuff, heel, toe and pattern has to show its own colors there, whatever the style sheets say. In other windows and states, `sock_view.tests` only checks that no style sheet sets their fill.
 - **The other tests read the page's markup.** `giveaways.tests` compares the pair with other socks by a list of attributes, so one that isn't listed would get past it.
 
 ## What the brief left open
 
 - Each heap has four more near twins than the last. They're shared among the features that were skipped, or among all four if none was.
-- The best time, the skips and the sound setting are kept in the browser. A saved history that can't be read, or has an impossible number, is set aside and starts afresh.
+- The best time, the skips, the chart and the sound setting are kept in the browser. A saved history that can't be read, or has an impossible number, is set aside and starts afresh.
+- On the chart, a wash's time is how long it took. The feature with the most slips per chance fills its bar, the others are to its scale, and only a blind spot's is red. The first screen opens the chart in a dialog.
+- During a practice, its name takes the place of the load's. Its report has the chart and the all-time line too, which it hasn't changed.
 - A key that's held down acts once, unless it's an arrow, and a double click on a sock is one tap. A quick click on another sock is a tap of its own, even if the browser takes the two for a double click.
 - A heap is laid out for the window that it's dealt in. If the window changes shape, the socks shrink to fit and don't move.
 
@@ -74,8 +82,8 @@ Each bar has a button that starts a practice of its feature, which is played lik
 
 It's all in site/src, apart from one script in test.
 
-- **The rules** have no vars or views. Start with `sock`, `heap`, `recipe`, `hunt` and `wash`, and then `footprint` and `pile` for how socks lie. `knitting` and `tossing` are the searches.
+- **The rules** have no vars or views. Start with `sock`, `heap`, `recipe`, `hunt` and `wash`, then `score`, `blind_spots` and `chart` for the eye chart, and `footprint` and `pile` for how socks lie. `knitting` and `tossing` are the searches.
 - **The state** is in `game`.
 - **The views** begin at `app`, which draws one of three screens. A sock is designed straight, in `outlines` and `patterns`, and a `pose` bends it.
 
-The page uses Stet's look, icons, dialog, toasts, shortcuts and data table. It leaves out extra/zoomable, whose double click and drag would fight with quick taps, and widgets/list_keys, which moves along a list where a heap needs four directions.
+The page uses Stet's look, icons, dialog, toasts, shortcuts and data table. It leaves out extra/zoomable, whose double click and drag would fight with quick taps, and widgets/list_keys, which moves along a list where a heap needs four directions. The table of heaps has two lines to a heap on a phone, in place of the data table's cards, which were too long. The chart's bars and washes are plain lists, since each reads as a phrase and needs no columns.
