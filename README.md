@@ -14,6 +14,14 @@ It's written in Stet, whose pages are experimental. It has been tried only in Ch
     stet prove             # proves the claims
     stet release           # writes the site to site/dist
 
+## The sock in your hand
+
+A sock that you pick up is *lifted* into the puppet's speech bubble, where it shows whole. It's bent and turned just as it lies in the heap, where it still shows, and both have the same glow. A tap on either puts it down.
+
+- It's lifted for just as long as it's held, however it was picked up. Pointing at a sock, or going to it by the arrows, doesn't lift it. A pause hides it with the rest.
+- Lifting costs no time, and moves neither a sock nor the focus. It's the same for the true pair as for any other sock.
+- It isn't raised where it lies, since about two socks in three would then cover another's cuff, heel, toe or foot, and no overlap may hide a feature.
+
 ## The eye chart
 
 It covers the last ten finished washes, and is kept in the browser. It's on the report, and once it has a wash, the first screen opens it too.
@@ -39,6 +47,7 @@ Each bar has a button that starts a practice of its feature, which is played lik
 - **Near twins are counted in pairs, and not in socks.** Three socks can make three pairs, so more near twins needn't mean more socks that have one.
 - **Luck alone seldom makes a blind spot.** A player who falls for every kind of near twin equally often has one on at most one chart in ten. A wash's own headline says only what was skipped most, and leaves the verdict to the chart.
 - **The chart and the table of heaps are compact,** and don't scroll sideways from 320 pixels wide up.
+- **The first screen's bubble stays with the puppet,** and a practice's headline keeps each number on the same line as its noun.
 - **A reload or Start over ends the wash,** and neither asks first.
 - **The notice that storage is full stays until it's dismissed,** and may cover part of a small window until then.
 
