@@ -1,7 +1,7 @@
 // Plays the page at random beside a plain model of the README's rules. This covers game.stet, which
 // stands between the player and the proved rules. The model knows only the socks' labels.
 import test_tabs { BrowserTab, css, wait }
-import ./player { clock, find_pair, parts, read_heap, sock, start_wash, tap }
+import ./player { clock, find_pair, lifted, parts, read_heap, sock, start_wash, tap }
 
 with test_tabs
 
@@ -86,6 +86,7 @@ fn take_step(tab: BrowserTab, edit model: Model, step: Step) {
     :pause => {
       tab.press_in("The heap", "p")
       wait(5s)
+      expect lifted(tab) is none
       if not model.is_solved { tab.click("Keep looking") }
     }
     :go_on => if model.is_solved and model.heap.size < 24 {
@@ -101,7 +102,7 @@ fn tap_both(tab: BrowserTab, edit model: Model, at: Int) {
 }
 
 fn expect_agreement(tab: BrowserTab, model: Model) {
-  expect read_heap(tab) == model.heap
+  expect read_heap(tab) == model.heap and lifted(tab) == model.held
   for at in 0..model.heap.size {
     expect tab.attribute(sock(at), "aria-pressed") == "{model.held == at}"
     expect (tab.count(css("#sock-{at}.faded")) == 1) == model.is_faded(at)

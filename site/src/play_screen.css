@@ -140,6 +140,10 @@ aside {
     font-size: 0.8rem;
   }
 
+  .bubble.holding {
+    margin-top: 0.5rem;
+  }
+
   h2 {
     margin: 0 0 0.5rem;
     font-size: 0.85rem;
@@ -272,5 +276,57 @@ aside {
     font-size: 0.9rem;
     line-height: 1.05;
     white-space: normal;
+  }
+}
+
+/* With a sock in it, the bubble takes all of its room. */
+.bubble.holding {
+  align-self: stretch;
+  grid-template-columns: minmax(0, 1fr) auto;
+  container-type: size;
+}
+
+.holding > * {
+  font-size: min(1em, 0.9rem);
+}
+
+.holding p {
+  padding: 0.2em 0 0.2em 0.7em;
+  line-height: 1.15;
+}
+
+/* It leaves enough width for the puppet's longest word. */
+.hand {
+  width: min(100cqh, 100cqw - 8.2em);
+  min-height: 0;
+  padding: 2px;
+  cursor: pointer;
+  touch-action: manipulation;
+  -webkit-tap-highlight-color: transparent;
+}
+
+/* A bubble that's tall has the sock above the words. */
+@container (max-aspect-ratio: 6 / 5) {
+  .holding p {
+    grid-area: 2 / 1;
+    max-height: 58cqh;
+    padding: 0 0.7em 0.4em;
+  }
+
+  .hand {
+    grid-area: 1 / 1;
+    width: auto;
+  }
+}
+
+/* In the smallest windows it has no room to spare, so it grows over the title. */
+@media (orientation: landscape) and (max-width: 34rem) and (max-height: 28rem) {
+  .bubble.holding {
+    max-height: none;
+    margin-top: -3.5rem;
+  }
+
+  .play:has(.holding) hgroup {
+    opacity: 0;
   }
 }

@@ -4,6 +4,7 @@ import ./clothesline { Clothesline }
 import ./game
 import ./heap_view { HeapOfSocks }
 import ./hunt { hint_penalty }
+import ./lifted_sock { LiftedSock }
 import ./pause_dialog { PauseDialog }
 import ./puppet { Puppet }
 import ./ranking_view { Ranking }
@@ -68,6 +69,7 @@ pub view PlayScreen(wash: Wash) {
 view Narrator(wash: Wash) {
   live said = speech(wash, game.news)
   live known: List<Feature> = if wash.hunt.is_solved { Feature.all } else { wash.hunt.hints }
+  live lifted: Int? = if game.stage == :paused { none } else { wash.hunt.held }
 
   // The words scroll in a small window, and new ones are read from their start.
   task rewind {
@@ -76,8 +78,18 @@ view Narrator(wash: Wash) {
     Window.scroll("words", 0, 0)
   }
 
-  <div class="bubble">
+  <div class="bubble" class.holding={@lifted is not none}>
     <p id="words" role="status"><strong>{@said.cry}</strong> " " <span>{@said.detail}</span></p>
+    if @lifted is some(at) {
+      // The keyboard has Escape for this.
+      <div class="hand" role="presentation" on.click={game.put_down()}>
+        <LiftedSock
+          sock={wash.hunt.heap.socks[at]}
+          place={wash.pile.layers[at]}
+          load={wash.load()}
+        />
+      </div>
+    }
   </div>
   <div class="portrait">
     <Puppet sock={wash.hunt.puppet()} load={wash.load()} known={@known} mood={@said.mood}/>

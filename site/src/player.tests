@@ -101,6 +101,17 @@ pub fn shapes_of(tab: BrowserTab, at: Int, part: Str) -> List<List<Point>> {
   })
 }
 
+// The position of the sock that's lifted, if one is. It's known by its outline.
+pub fn lifted(tab: BrowserTab) -> Int? {
+  if not tab.is_visible(css(".lifted")) { return none }
+  outline = tab.attribute(css(".lifted .wool"), "d")
+  for at in 0..tab.count(css(".sock")) {
+    if tab.attribute(css("#sock-{at} .wool"), "d") == outline { return at }
+  }
+
+  panic("the lifted sock isn't in the heap")
+}
+
 // Plays from the first heap to the report, and takes this long over each. A heap's mistakes are
 // false matches, such as "cuff toe" for two socks that differ in those parts.
 pub fn finish_wash(tab: BrowserTab, each_takes: Duration, mistakes: [List<Text>] = []) {
