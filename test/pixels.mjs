@@ -64,9 +64,10 @@ function readPicture(name) {
 
 const photos = takePhotos();
 assert.equal(photos.length, 7);
-for (const { name, patches } of photos) {
+for (const { name, patches, lifted } of photos) {
   const colorAt = readPicture(name);
-  for (const { sock, part, pixels } of patches) {
+  assert.equal(lifted.length, 4);
+  for (const { sock, part, pixels } of [...patches, ...lifted]) {
     for (const { x, y, color } of pixels) {
       const shown = colorAt(x, y);
       assert(shown === color, `in ${name}, sock ${sock}'s ${part} shows ${shown} for ${color}`);

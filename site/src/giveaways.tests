@@ -16,14 +16,19 @@ const paths_per_sock = 8
 
 // How a sock is drawn, apart from its shapes and colors, and from its turn to land.
 fn treatment(tab: BrowserTab, at: Int) -> List<Text> {
-  var found: List<Text> = ["{tab.count(css("#sock-{at} *"))} elements"]
-  elements = [sock(at), css("#sock-{at} > .drawing")]
-    + List.filled_by(paths_per_sock, i => css("#sock-{at} > .drawing > :nth-child({i + 1})"))
+  treatment_of(tab, "#sock-{at}").map(line => line.replace("delay: {8 * at}ms", "delay: by layer"))
+}
+
+// The same for any element that has a sock's drawing in it.
+fn treatment_of(tab: BrowserTab, selector: Str) -> List<Text> {
+  var found: List<Text> = ["{tab.count(css("{selector} *"))} elements"]
+  elements = [css(selector), css("{selector} > .drawing")]
+    + List.filled_by(paths_per_sock, i => css("{selector} > .drawing > :nth-child({i + 1})"))
 
   for i, element in elements {
     for name in attributes {
       value = tab.attribute(element, name) else continue
-      found.push("{i} {name}={value.replace("delay: {8 * at}ms", "delay: by layer")}")
+      found.push("{i} {name}={value}")
     }
   }
 
@@ -86,6 +91,22 @@ test "picking up one of the true pair is like picking up any sock, and its twin 
   })
 
   expect Set.of(responses).size == 1
+}
+
+test "one of the true pair is lifted just as any sock is, and to the same place" {
+  tab = start_wash()
+  lifts = pair_and_others(tab).map(held => {
+    tap(tab, held)
+    marks_around = [".bubble", ".hand", ".halo"].flat_map(part => {
+      attributes.map(name => tab.attribute(css(part), name))
+    })
+
+    lift = (treatment_of(tab, ".lifted"), marks_around, tab.bounding_box(css(".lifted")))
+    tap(tab, held)
+    lift
+  })
+
+  expect lifts.all(lift => lift == lifts[0])
 }
 
 test "a false match doesn't tell which of its socks is one of the true pair" {

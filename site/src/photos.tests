@@ -15,7 +15,8 @@ Pixel is Json
 data Patch { sock: Int, part: Text, pixels: List<Pixel> }
 Patch is Json
 
-data Photo { name: Text, patches: List<Patch> }
+// `patches` are the heap's, and `lifted` are those of the sock in the hand.
+data Photo { name: Text, patches: List<Patch>, lifted: List<Patch> }
 Photo is Json
 
 table Device | width: Int | height: Int | pixel_ratio: F64 | heaps: Int {
@@ -64,26 +65,28 @@ fn paint_of(
   [("{load.dye}", dyed), ("{load.wool}", spots.filter(spot => not dyed.has(spot)))]
 }
 
-// Where the heap's origin is in a picture, and how many pixels there are to one of its units.
-fn framing(tab: BrowserTab, device: Device) -> (Point, F64) {
-  words = (tab.attribute(css(".heap"), "viewBox") else "").words().list()
+// Where an <svg>'s origin is in a picture, and how many pixels there are to one of its units.
+fn framing(tab: BrowserTab, device: Device, svg: Str) -> (Point, F64) {
+  words = (tab.attribute(css(svg), "viewBox") else "").words().list()
   [left, top, width, height] = words.filter_map(word => word.to_float()) else panic("a bad viewBox")
-  box = tab.bounding_box(css(".heap"))
+  box = tab.bounding_box(css(svg))
   scale = min(box.width / width, box.height / height)
-  center = Point { x: box.x + box.width / 2.0, y: box.y + box.height / 2.0 }
+
+  // Chromium paints an <svg> from the nearest whole pixel, which matters in a small one.
+  center = Point { x: box.x.round() + box.width / 2.0, y: box.y.round() + box.height / 2.0 }
   origin = center - Point { x: left + width / 2.0, y: top + height / 2.0 } * scale
   (origin * device.pixel_ratio, scale * device.pixel_ratio)
 }
 
-fn photograph(tab: BrowserTab, device: Device, load: Load) -> Photo {
-  name = "pixels-{device.name}-{load.name}"
-  tab.screenshot(name)
-  (origin, scale) = framing(tab, device)
+// The features of these socks, as this <svg> should show them.
+fn patches_in(tab: BrowserTab, device: Device, load: Load, svg: Str, socks: [Int]) -> List<Patch> {
+  (origin, scale) = framing(tab, device, svg)
+  heap = read_heap(tab)
   var patches = List<Patch>()
-  for at, words in read_heap(tab) {
+  for at in socks {
     for i, part in parts {
       var pixels = List<Pixel>()
-      for (color, spots) in paint_of(tab, at, part, words[i], load) {
+      for (color, spots) in paint_of(tab, at, part, heap[at][i], load) {
         if spots.is_empty() { panic("sock {at} has no {color} to look for in its {part}") }
         for spot in spots {
           place = origin + spot * scale
@@ -95,10 +98,21 @@ fn photograph(tab: BrowserTab, device: Device, load: Load) -> Photo {
     }
   }
 
-  Photo { name, patches }
+  patches
 }
 
-// Returns a list of Photos, as JSON. In each, one sock is held and has the focus.
+fn photograph(tab: BrowserTab, device: Device, load: Load) -> Photo {
+  name = "pixels-{device.name}-{load.name}"
+  tab.screenshot(name)
+  socks = List.filled_by(Size(tab.count(css(".sock"))), at => Int(at))
+  Photo {
+    name,
+    patches: patches_in(tab, device, load, ".heap", socks),
+    lifted: patches_in(tab, device, load, ".lifted", [0]),
+  }
+}
+
+// Returns a list of Photos, as JSON. In each, the bottom sock is held and has the focus.
 pub fn photograph_heaps(device: Device) -> Text {
   tab = open_blank_tab()
   if device == :phone { tab.add_touch_screen() }

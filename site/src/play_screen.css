@@ -297,9 +297,10 @@ aside {
 
 /* It leaves enough width for the puppet's longest word. */
 .hand {
-  width: min(100cqh, 100cqw - 8.2em);
+  width: min(100cqh, 100cqw - 8.75em);
   min-height: 0;
-  padding: 2px;
+  margin-inline: 2px;
+  padding: 1px;
   cursor: pointer;
   touch-action: manipulation;
   -webkit-tap-highlight-color: transparent;

@@ -85,7 +85,7 @@ view Narrator(wash: Wash) {
       <div class="hand" role="presentation" on.click={game.put_down()}>
         <LiftedSock
           sock={wash.hunt.heap.socks[at]}
-          place={wash.pile.layers[at]}
+          pose={wash.pile.layers[at].pose}
           load={wash.load()}
         />
       </div>

@@ -1,5 +1,5 @@
 import test_tabs { BoundingBox, BrowserTab, css, open_blank_tab, wait }
-import ./player { fall_for, find_pair, parts, solve, start_practice, start_wash }
+import ./player { ask_for_hint, fall_for, find_pair, parts, solve, start_practice, start_wash, tap }
 
 with test_tabs
 
@@ -30,6 +30,7 @@ test "a finger can play, everything fits the window, and the heap stays put" {
   wait(1s)
   (first, second) = find_pair(tab, [])
   tab.tap(css("#sock-{first} .toe"))
+  expect tab.is_visible(css(".lifted")) and tab.bounding_box(css(".heap")) == heap
   tab.tap(css("#sock-{second} .toe"))
   expect tab.is_visible("Next heap") and tab.bounding_box(css(".heap")) == heap
 
@@ -115,6 +116,65 @@ test "in any window, the heap has half of each side, and the controls are in sig
       tab.resize(width, height)
       for fault in faults_in_layout(tab, window_of(width, height)) {
         faults.push("{width} by {height}: {fault}")
+      }
+    }
+  }
+
+  expect faults == []
+}
+
+// At 50 pixels each way, a lifted sock is about as large as the heap's are at 320 by 200.
+fn faults_in_lift(tab: BrowserTab, window: BoundingBox) -> List<Text> {
+  var faults = List<Text>()
+  (bubble, lifted) = (tab.bounding_box(css(".bubble")), tab.bounding_box(css(".lifted")))
+  if min(lifted.width, lifted.height) < 50.0 { faults.push("the sock is small") }
+  if not holds(window, bubble) or not holds(bubble, lifted) { faults.push("the sock is outside") }
+  if lifted.overlaps(tab.bounding_box(css(".bubble p"))) { faults.push("the sock is on the words") }
+  if not holds(bubble, tab.bounding_box(css(".bubble strong"))) { faults.push("the cry is cut") }
+  if tab.overflows_horizontally(css("html, .bubble p")) { faults.push("something spills") }
+
+  // Only in the smallest windows does the title make way.
+  is_smallest = window.height < window.width <= 544.0 and window.height <= 448.0
+  others =
+    ".line, .clock, .icon, .basket, .so-far, .step{if is_smallest { "" } else { ", hgroup" }}"
+  if tab.bounding_boxes(css(others)).any(box => box.overlaps(bubble)) {
+    faults.push("the bubble covers something")
+  }
+
+  faults
+}
+
+test "in any window, a lifted sock is in sight and clear of the heap, and moves nothing" {
+  set_time_limit(5m)
+  is_practice = each(false, true)
+  tab = if is_practice { start_practice("pattern") } else { start_wash() }
+  for _ in 0..20 { fall_for(tab, parts) }
+
+  held = find_pair(tab, []).0
+  tap(tab, held)
+
+  // A hint has the puppet's longest word.
+  if is_practice { ask_for_hint(tab) }
+  wait(1s)
+  var faults = List<Text>()
+  var layouts = List<List<BoundingBox>>()
+  fixed = css(".sock .wool, .clock, .icon, .portrait, .step")
+  for width in widths {
+    for height in heights {
+      tab.resize(width, height)
+      layouts.push(tab.bounding_boxes(fixed))
+      for fault in faults_in_lift(tab, window_of(width, height)) {
+        faults.push("{width} by {height}: {fault}")
+      }
+    }
+  }
+
+  tap(tab, held)
+  for i, width in widths {
+    for j, height in heights {
+      tab.resize(width, height)
+      if tab.bounding_boxes(fixed) != layouts[i * heights.size + j] {
+        faults.push("{width} by {height}: something moved")
       }
     }
   }
