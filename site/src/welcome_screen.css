@@ -28,7 +28,7 @@ h1 span {
 .host {
   grid-area: host;
   display: grid;
-  align-content: space-between;
+  align-content: end;
 }
 
 .bubble {
@@ -123,6 +123,11 @@ button.primary {
 @media (max-height: 30rem) {
   button {
     order: -1;
+  }
+
+  /* The foot of the panel is out of sight. */
+  .host {
+    align-content: start;
   }
 
   .portrait {

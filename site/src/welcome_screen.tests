@@ -30,3 +30,20 @@ test "the way in is wholly inside any window, however small" with test_tabs {
     }
   }
 }
+
+test "in a wide window, the bubble stays just above the puppet, however tall the panel grows"
+    with test_tabs {
+  // A best time and Your eye chart each make the panel taller.
+  played = `{"best_ms": 40000, ` + saved_chart(1, 40_000, 1, 9)[1..]
+  (width, height) = each((1280, 800), (1024, 600), (1920, 1080), (844, 390))
+  tab = open_blank_tab()
+  tab.resize(width, height)
+  has_played = each(false, true)
+  if has_played { tab.store(:local, "history", played) }
+  tab.visit("/")
+  expect tab.is_visible("Your eye chart") == has_played
+    and tab.is_visible(css(".best")) == has_played
+  (bubble, puppet) = (tab.bounding_box(css(".bubble")), tab.bounding_box(css(".puppet")))
+  expect 0.0 < puppet.y - (bubble.y + bubble.height) <= 50.0
+  expect bubble.y + bubble.height <= F64(height)
+}
