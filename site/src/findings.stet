@@ -30,10 +30,6 @@ pub fn headline(skips: Tally) -> Text {
   "You skipped {what_was_skipped(skips)}"
 }
 
-pub fn practice_headline(score: Score, feature: Feature) -> Text {
-  "{words.practice(feature)}: {words.slips(score.slips.at(feature), score.chances.at(feature))}"
-}
-
 // This follows the word "skipped".
 pub fn what_was_skipped(skips: Tally) -> Text {
   last = checked_last(skips)

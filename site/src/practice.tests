@@ -88,6 +88,21 @@ test "a practice's heading counts its own feature alone, and no heap that had a 
   expect tab.texts(css(".ranking .count")) == ["5 skips", "1 skip", "0 skips", "0 skips"]
 }
 
+test "a practice's heading keeps each number on the same line as its noun" {
+  set_time_limit(120s)
+  tab = start_practice("heel")
+  finish_wash(tab, 1s, mistakes: [["toe"], ["heel"]])
+  expect tab.texts(css("h1")) == ["Heel practice: 1 slip in 42 chances"]
+  expect tab.texts(css("h1 span")) == ["1 slip", "42 chances"]
+  for width in [320, 360, 390, 480, 705, 768, 1280] {
+    tab.resize(width, 568)
+    expect not tab.overflows_horizontally(css("html, h1"))
+
+    // At the heading's size, one line is under 50 pixels high, and two are over.
+    expect tab.bounding_boxes(css("h1 span")).all(phrase => phrase.height < 50.0)
+  }
+}
+
 test "a practice can be played again, and the wash after it starts where the last wash left off" {
   set_time_limit(120s)
   tab = start_wash()

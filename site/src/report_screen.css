@@ -38,6 +38,7 @@ h2 + p {
   font-size: 1.1rem;
 }
 
+h1 span,
 .summary strong {
   white-space: nowrap;
 }

@@ -4,11 +4,13 @@ import widgets/toasts
 import ./chart_view { EyeChart }
 import ./clothesline { Clothesline }
 import ./diagram { Diagram }
-import ./findings { habit, headline, practice_headline, what_was_skipped }
+import ./findings { habit, headline, what_was_skipped }
 import ./game
 import ./heap_table { HeapTable }
 import ./history { History }
 import ./ranking_view { Ranking }
+import ./score { Score }
+import ./sock { Feature }
 import ./wash { Wash }
 import ./words
 
@@ -22,7 +24,7 @@ pub view ReportScreen(wash: Wash) {
       <div class="stack">
         <h1 tabindex="-1" autofocus>
           match wash.practicing {
-            some(feature) => "{practice_headline(wash.score(), feature)}"
+            some(feature) => <PracticeHeadline score={wash.score()} feature={feature}/>
             none => "{headline(@skips)}"
           }
         </h1>
@@ -64,6 +66,14 @@ pub view ReportScreen(wash: Wash) {
     // These go with the report, so that none is left over the next heap.
     <toasts.ToastList/>
   </div>
+}
+
+// A line never breaks between a number and its noun.
+view PracticeHeadline(score: Score, feature: Feature) {
+  "{words.practice(feature)}: "
+  <span>{score.slips.at(feature).with_noun("slip", "slips")}</span>
+  " in "
+  <span>{score.chances.at(feature).with_noun("chance", "chances")}</span>
 }
 
 fn share(wash: Wash) {
