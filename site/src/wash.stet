@@ -179,6 +179,22 @@ pub fn Wash.tap(edit self, at: Int) -> Outcome {
   @hunt.tap(at)
 }
 
+// If a tap picks a sock up, a second tap on it puts it down, and leaves everything as it was.
+// What's required of each tap is what Wash.tap claims.
+pub proof fn two_taps_change_nothing(
+  before: Wash,
+  holding: Wash,
+  after: Wash,
+  at: Size,
+  second: Outcome,
+) {
+  require at < before.hunt.heap.socks.size
+  require is_tap(before.hunt, at, :picked_up, holding.hunt)
+    and changes_only_the_hunt(before, holding)
+  require is_tap(holding.hunt, at, second, after.hunt) and changes_only_the_hunt(holding, after)
+  claim second is :put_down and identical(after, before)
+}
+
 pub fn Wash.take_hint(edit self) -> Feature? {
   claim is_hint(old @hunt, result, @hunt) and changes_only_the_hunt(old self, self)
 
