@@ -21,6 +21,7 @@ A sock that you pick up is *lifted* into the puppet's speech bubble, where it sh
 - It's lifted for just as long as it's held, however it was picked up. Pointing at a sock, or going to it by the arrows, doesn't lift it. A pause hides it with the rest.
 - Lifting costs no time, and moves neither a sock nor the focus. It's the same for the true pair as for any other sock.
 - It isn't raised where it lies, since about two socks in three would then cover another's cuff, heel, toe or foot, and no overlap may hide a feature.
+- It's as large as the bubble allows, and always has 50 pixels each way to fill. In a window that's wider than it's tall, and no more than 544 by 448, the bubble covers the title while a sock is in it.
 
 ## The eye chart
 
@@ -58,6 +59,7 @@ Each bar has a button that starts a practice of its feature, which is played lik
 | **There's one true pair.** | In every heap, exactly two socks share all four features. Tapping those two wins, and nothing else does. Socks that differ in a feature get different yarns or patterns for it. | That each sock is drawn with its own colors and pattern, that those lie on that sock, that they show against its wool, and that no style sheet repaints them. |
 | **The pair doesn't stand out.** | Each color of cuff, heel and toe, and each pattern, is on exactly a third of a heap's socks. Until a hint or the find, any sock can be picked up, and the clothesline has only the earlier heaps' pairs. | That over many heaps the pair has no favorite color, pattern, layer, place or side up. That in every recipe that a player can reach, it has a near twin as often as other socks do, to within 15 percentage points. That until a hint or the find, the page treats them like any other socks, and the puppet shows nothing of itself. |
 | **No overlap hides a feature.** | Each sock has 14 discs for its body, and four for its features. No body disc touches a feature disc of a sock below it. | That the discs hold the sock, and its cuff, heel, toe and the pattern on its foot. That the page draws those shapes, in that order, and that a tap goes to the sock that shows there. |
+| **The sock in your hand is lifted.** | Picking a sock up and putting it down leaves the whole wash as it was. A sock is no longer held after a false match, the find or a hint that rules it out, and a new heap begins with none held. | That the page lifts just the sock that's held, whole and in its own colors, pattern and pose, and hides it in a pause. That one of the true pair is lifted like any other. That in 168 sizes of window it's in sight, is clear of the heap and moves no sock. |
 | **Socks lie bent or flipped, and no two washes are alike.** | | All of it. |
 | **False matches shape the next heap.** | A false match counts a skip for just the features that differ. The wash's next heap has more near twins in each feature that was skipped or is being practiced, and just as many in any other. If there's no such feature, it has more in all four. Near twins are counted in pairs, from the socks themselves, with the true pair as one sock. | How the new near twins are shared out. That the last heap's skips are saved, and reach the next wash. That the puppet's promise about the next heap is kept. |
 | **Hints are honest.** | There are two, which rule out just the socks with another pattern, and then those with another cuff. So they never rule out the pair. Apart from its cost, a hint changes nothing else, except that a sock that it rules out is put down. | What the puppet says and shows, and which socks fade. |
@@ -71,11 +73,11 @@ Each bar has a button that starts a practice of its feature, which is played lik
 
 ### Where the proofs and the tests stop
 
-- **The proofs end at `Wash`, `History`, `blind_spots` and `next_sock`,** which the page calls. They don't cover the state in `game` or any view. `model.tests` plays the page at random beside a plain model of taps, hints, pauses and the clock.
+- **The proofs end at `Wash`, `History`, `blind_spots` and `next_sock`,** which the page calls. They don't cover the state in `game` or any view. `model.tests` plays the page at random beside a plain model of taps, lifts, hints, pauses and the clock.
 - **A random search proposes each heap and each place in the pile,** and the rules are checked on every deal. What's proved is that nothing gets past those checks, and not that the searches succeed or end. A test knits every recipe that a player can reach, apart from those that only swap the features around. Another shows that the hardest are found so often that giving up, which would stop the deal with an error, is out of the question.
 - **That near twins are no clue is measured,** over 200 deals of each of those recipes. The pair has a near twin just if a sock picked at random does. The exception is a fifth heap with 17 or 18 near twins of one kind, where the search seldom finds a pair without one, and the pair can be some 10 points ahead. How many near twins a sock has, and of which kinds, isn't evened out.
 - **That luck seldom makes a blind spot is measured,** on charts of one to ten washes, with 1,000 simulated players at each of nine rates. Each falls for every near twin with the same probability, and is dealt the real recipes. At worst about one chart in twenty has a blind spot. That's for any one chart, so over many washes such a player may well see one come and go.
-- **test/pixels.mjs reads the screen's pixels,** in all five heaps of a wide window, and in a first heap on a phone and zoomed in. Every cuff, heel, toe and pattern has to show its own colors there, whatever the style sheets say. In other windows and states, `sock_view.tests` only checks that no style sheet sets their fill.
+- **test/pixels.mjs reads the screen's pixels,** in all five heaps of a wide window, and in a first heap on a phone and zoomed in. Every cuff, heel, toe and pattern has to show its own colors there, on the lifted sock too, whatever the style sheets say. In other windows and states, `sock_view.tests` only checks that no style sheet sets their fill.
 - **The other tests read the page's markup.** `giveaways.tests` compares the pair with other socks by a list of attributes, so one that isn't listed would get past it.
 
 ## What the brief left open
