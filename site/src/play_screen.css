@@ -295,8 +295,9 @@ aside {
   line-height: 1.15;
 }
 
-/* It leaves enough width for the puppet's longest word. */
+/* It leaves enough width for the puppet's longest word, and is in front of the bubble's tail. */
 .hand {
+  z-index: 1;
   width: min(100cqh, 100cqw - 8.75em);
   min-height: 0;
   margin-inline: 2px;
