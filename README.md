@@ -54,30 +54,33 @@ Each bar has a button that starts a practice of its feature, which is played lik
 
 ## The rules that it keeps
 
+The proofs cover the game's rules, and not the page. So for every rule below, it's only tested that the page passes on the right taps and keys, shows the right answer, and saves it. A *recipe* is a heap's size, and how many near twins of each kind it has.
+
 | Rule | Proved | Only tested |
 |-|-|-|
-| **There's one true pair.** | In every heap, exactly two socks share all four features. Tapping those two wins, and nothing else does. Socks that differ in a feature get different yarns or patterns for it. | That each sock is drawn with its own colors and pattern, that those lie on that sock, that they show against its wool, and that no style sheet repaints them. |
-| **The pair doesn't stand out.** | Each color of cuff, heel and toe, and each pattern, is on exactly a third of a heap's socks. Until a hint or the find, any sock can be picked up, and the clothesline has only the earlier heaps' pairs. | That over many heaps the pair has no favorite color, pattern, layer, place or side up. That in every recipe that a player can reach, it has a near twin as often as other socks do, to within 15 percentage points. That until a hint or the find, the page treats them like any other socks, and the puppet shows nothing of itself. |
-| **No overlap hides a feature.** | Each sock has 14 discs for its body, and four for its features. No body disc touches a feature disc of a sock below it. | That the discs hold the sock, and its cuff, heel, toe and the pattern on its foot. That the page draws those shapes, in that order, and that a tap goes to the sock that shows there. |
-| **The sock in your hand is lifted.** | Picking a sock up and putting it down leaves the whole wash as it was. A sock is no longer held after a false match, the find or a hint that rules it out, and a new heap begins with none held. | That the page lifts just the sock that's held, whole and in its own colors, pattern and pose, and hides it in a pause. That one of the true pair is lifted like any other. That in 168 sizes of window it's in sight, is clear of the heap and moves no sock. |
+| **There's one true pair.** | In every heap, exactly two socks share all four features. Tapping those two wins, and nothing else does. Socks that differ in a feature get different yarns or patterns for it. | That those look different, show against the wool, and are drawn on the right sock. |
+| **The pair doesn't stand out.** | Each color of cuff, heel and toe, and each pattern, is on exactly a third of a heap's socks. Until a hint or the find, any sock can be picked up. A pair isn't on the clothesline until it's found. | That the pair has no favorite color, pattern, layer, place or side up. That it has a near twin about as often as other socks do. That until a hint or the find, it's drawn like any other socks, and the puppet shows nothing of itself. |
+| **No overlap hides a feature.** | The circles that stand for a sock's body never touch those that stand for the features of a sock below it. | That the circles really cover the sock that's drawn, and its cuff, heel, toe and the pattern on its foot. That a tap goes to the sock that shows there. |
+| **The sock in your hand is lifted.** | Picking a sock up and putting it down changes nothing, though the clock runs on. A sock is no longer held after a false match, the find or a hint that rules it out, and a new heap begins with none held. | The lift itself: that it shows just the held sock, whole, in its own colors, pattern and pose, and hides it in a pause. That one of the true pair is lifted like any other. That it's in sight, is clear of the heap and moves no sock. |
 | **Socks lie bent or flipped, and no two washes are alike.** | | All of it. |
-| **False matches shape the next heap.** | A false match counts a skip for just the features that differ. The wash's next heap has more near twins in each feature that was skipped or is being practiced, and just as many in any other. If there's no such feature, it has more in all four. Near twins are counted in pairs, from the socks themselves, with the true pair as one sock. | How the new near twins are shared out. That the last heap's skips are saved, and reach the next wash. That the puppet's promise about the next heap is kept. |
-| **Hints are honest.** | There are two, which rule out just the socks with another pattern, and then those with another cuff. So they never rule out the pair. Apart from its cost, a hint changes nothing else, except that a sock that it rules out is put down. | What the puppet says and shows, and which socks fade. |
-| **The arrows always reach a sock.** | Until the pair is found, every arrow picks a sock that no hint has ruled out. After that it picks none. | Which sock that is, and that the arrows can reach every one. That the page hears them wherever the focus is, moves the focus to that sock, and ignores them in a pause. |
-| **The heap has room in any window.** | | All of it, in 168 sizes from 320 by 200 up, at the browser's usual font size. So is the fit of the chart and the table, in 14 widths. |
-| **A wash keeps its score.** | Its heaps have 12, 15, 18, 21 and 24 socks, and each has to be solved before the next. A tap, a hint or passing time moves no sock, and changes no earlier heap. Time that passes is added until the pair is found. The wash's skips and false matches are the sums of its heaps'. | Reading the clock, pausing, the penalties, and adding up the times. |
-| **The report names the right features.** | The features that it picks are those with the most skips, and its bars are in order. | The wording, and all else that the page shows. |
-| **Slips and chances are counted fairly.** | A heap's chances are its near twins, and its slips are those of them that were falsely matched, once each. A heap with a hint has neither. No feature ever has more slips than chances, in a heap, a wash or the chart. | That a saved chart with more slips than chances is set aside. The figures that the page shows. |
-| **The chart allows for luck.** | A finished wash goes to the top of the chart, which keeps the nine before it, and an unfinished one leaves it alone. Its figures are the sums of its washes'. The blind spots are just those that the rule gives, and each has more slips per chance than all four features together. No bar has more slips per chance than the one above it. | The order of ties, each wash's time, and that the chart outlasts a reload. That luck alone seldom makes a blind spot. |
-| **A practice changes nothing that's kept.** | Recording a practice leaves the whole history as it was, and claims no best time. It stays a practice of one feature through all five heaps, and its first has two near twins of that kind and one of each other. The rules above hold for its heaps and its score, so its extra skip is in no count. | That the buttons start, repeat and stop the right thing, and that the page saves a history in no other way. That a practice has no recipe that a wash can't reach, so the tests of a wash's heaps cover it. What the puppet and the report say. |
+| **False matches shape the next heap.** | A false match counts a skip for just the features that differ. The wash's next heap has more near twins in each feature that was skipped or is being practiced, and just as many in any other. If there's no such feature, it has more in all four. | How the new near twins are shared out. That the last heap's skips reach the next wash. That the puppet's promise about the next heap is kept. |
+| **Hints are honest.** | There are two, which rule out just the socks with another pattern, and then those with another cuff. So they never rule out the pair. A hint changes no sock and no skip, and puts the held sock down only if it rules it out. | What the puppet says and shows, and which socks fade. |
+| **The arrows always reach a sock.** | Until the pair is found, every arrow picks a sock that no hint has ruled out. After that it picks none. | Which sock that is, and that the arrows can reach every one. That they work wherever the focus is, and do nothing in a pause. |
+| **The heap has room in any window.** | | All of it, and that the chart and the table fit. |
+| **A wash keeps its score.** | Its heaps have 12, 15, 18, 21 and 24 socks, and each has to be solved before the next. A tap, a hint or passing time moves no sock, and changes no earlier heap. A heap's clock stops when its pair is found. The wash's skips and false matches are the sums of its heaps'. | Every time that's shown, including pauses, penalties and the best time. The all-time skips. |
+| **The report names the right features.** | The features that it picks are those with the most skips, and its bars are in order. | The wording, and the bars' lengths. |
+| **Slips and chances are counted fairly.** | A heap's chances are its near twins, and its slips are those of them that were falsely matched, once each. A heap with a hint has neither. No feature ever has more slips than chances, in a heap, a wash or the chart. | That a saved chart with more slips than chances is set aside. |
+| **The chart allows for luck.** | A finished wash goes to the top of the chart, which keeps the nine before it, and an unfinished one leaves it alone. Its figures are the sums of its washes'. The blind spots are just those that the rule gives, and each has more slips per chance than all four features together. No bar has more slips per chance than the one above it. | That each wash is charted just once, and with the right time. The order of ties, the bars' lengths, and that the chart outlasts a reload. That luck alone seldom makes a blind spot. |
+| **A practice changes nothing that's kept.** | A practice leaves the whole history as it was, and never sets a best time. It's of one feature through all five heaps, and its first has two near twins of that kind and one of each other. The rules above hold for it too, and its extra skip is in no count. | That the buttons start, repeat and stop the right thing. That it has no recipe that a wash can't reach, so the tests of a wash's heaps cover it. What the puppet and the report say. |
 
 ### Where the proofs and the tests stop
 
-- **The proofs end at `Wash`, `History`, `blind_spots` and `next_sock`,** which the page calls. They don't cover the state in `game` or any view. `model.tests` plays the page at random beside a plain model of taps, lifts, hints, pauses and the clock.
-- **A random search proposes each heap and each place in the pile,** and the rules are checked on every deal. What's proved is that nothing gets past those checks, and not that the searches succeed or end. A test knits every recipe that a player can reach, apart from those that only swap the features around. Another shows that the hardest are found so often that giving up, which would stop the deal with an error, is out of the question.
-- **That near twins are no clue is measured,** over 200 deals of each of those recipes. The pair has a near twin just if a sock picked at random does. The exception is a fifth heap with 17 or 18 near twins of one kind, where the search seldom finds a pair without one, and the pair can be some 10 points ahead. How many near twins a sock has, and of which kinds, isn't evened out.
-- **That luck seldom makes a blind spot is measured,** on charts of one to ten washes, with 1,000 simulated players at each of nine rates. Each falls for every near twin with the same probability, and is dealt the real recipes. At worst about one chart in twenty has a blind spot. That's for any one chart, so over many washes such a player may well see one come and go.
-- **test/pixels.mjs reads the screen's pixels,** in all five heaps of a wide window, and in a first heap on a phone and zoomed in. Every cuff, heel, toe and pattern has to show its own colors there, on the lifted sock too, whatever the style sheets say. In other windows and states, `sock_view.tests` only checks that no style sheet sets their fill.
+- **No proof covers the views, or the page's state in `game`.** `model.tests` plays the page at random beside a plain model of taps, lifts, hints, pauses and the clock.
+- **It isn't proved that a heap can always be dealt.** A random search proposes each heap and each sock's place, and the rules are checked on every deal. What's proved is that nothing gets past those checks. A test deals every recipe that a player can reach, apart from those that only swap the features around. Another shows that even the hardest are found so often that giving up, which would stop the deal with an error, is out of the question.
+- **Layout is tested only at the browser's usual font size,** in 168 sizes of window from 320 by 200 up, and in 14 widths for the chart and the table. With a larger font the lifted sock can be too small to read, as REVIEWS.md shows.
+- **That having a near twin is no clue is measured,** over 200 deals of each of those recipes. The pair is dealt to have one as often as any other sock. The exception is a fifth heap with 17 or 18 near twins of one kind, where it can be some 10 percentage points ahead. How many near twins a sock has, and of which kinds, isn't evened out.
+- **That luck seldom makes a blind spot is measured,** on charts of one to ten washes, with 1,000 simulated players at each of nine rates of slipping. Each falls for every near twin with the same probability, and is dealt the real recipes. At worst about one chart in twenty has a blind spot. That's for any one chart, so over many washes such a player may well see one come and go.
+- **The screen's pixels are checked in just a few windows:** all five heaps of a wide one, and a first heap on a phone and zoomed in. There, test/pixels.mjs has to find every cuff, heel, toe and pattern in its own colors, on the lifted sock too. Elsewhere, `sock_view.tests` only checks that no style sheet repaints them.
 - **The other tests read the page's markup.** `giveaways.tests` compares the pair with other socks by a list of attributes, so one that isn't listed would get past it.
 
 ## What the brief left open
