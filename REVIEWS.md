@@ -34,3 +34,31 @@ One bug was found. Everything was tried on the built page in Chromium, by real c
 - With a sock lifted, 1,332 sizes of window at the usual font, including both sides of the play screen's breakpoints. The report didn't scroll sideways from 320 to 1,100 pixels wide.
 - Double clicks and double taps on Start the wash and Keep looking, with a sock underneath. Held Enter, P and Escape, and capital letters.
 - Two tabs that each finished a wash, a tab that was hidden with a sock in hand, and a saved history that was cut short, empty or of the wrong shape. One with a negative count in the last heap's skips isn't set aside, but only editing it by hand gives that, and it did no harm.
+
+## 2027-01-09, a second review, of e0c6a47
+
+One more bug was found. The code is the same as in the review above, so that one's bug is still open. This review looked at slow devices, fingers, storage that fails, and what the chart tells a steady player. It used the built page in Chromium, with slow devices and touches emulated, and no real phone.
+
+### Bug: on a slow phone, a double tap on Next heap sometimes buys a hint
+
+- **Input.** Emulate a touch screen of 390 by 844, and slow the processor 10 times (DevTools' CPU throttling, or `Emulation.setCPUThrottlingRate`). Find a pair, and tap Next heap twice, less than half a second apart. Repeat over several heaps, since it depends on timing.
+- **The right answer.** The next heap begins with no hint and no penalty. Both taps were on Next heap, which stayed on the screen for more than a second afterwards, so the player never pressed Hint. The game means to allow for this: it has a test that "a press that comes right after Next heap or a hint doesn't buy a hint".
+- **What it did.** It took a hint in 4 of 40 double taps, and in 7 of 28 when slowed 20 times. In one, the taps were 0.18 seconds apart, and the second heap was drawn 1.6 seconds after the first tap. Then 10 of its 15 socks faded, and the clock had gone from 0.8 s to 12.2 s. That can't be undone, and a heap with a hint doesn't count on the eye chart.
+- **How far it goes.** An impatient second tap, made later in the wait, did it too. It didn't happen in 48 tries at 4 or 6 times slower, or in 12 with a mouse at 4 to 20 times slower.
+
+### For the owner to decide
+
+- **A player who falls for a toe twin in every heap, and for nothing else, is never told that she has a blind spot.** After each of twelve such washes, the chart read "No blind spot yet". It settles at 50 slips in 500 chances for toes, and none in 50 for each other feature. That's what the rule gives: her slips fill the heaps with toe twins, which raises the toes' fair share to 38.5, so she'd need 51. Yet three heel slips in one fifth heap, with none before, are a blind spot. The game's promise is to tell her what her eye checks last, and it misses this plain case.
+- **Tapping the pair with two thumbs does nothing if the taps overlap.** When the second finger landed 20 milliseconds before the first had left, neither sock was picked up, and the clock ran on. The same taps, one straight after the other, found the pair.
+- **On a slow phone, Next heap freezes the page, with no sign that the tap was taken.** It took 0.4 to 0.7 seconds at 4 times slower, and 1.2 to 2.4 at 10 times, which invites the second tap above.
+- **On a small phone, the first screen opens scrolled past the game's title.** It did at 375 by 553 and at 320 by 568, where it jumps to Start the wash. At 360 by 640 the title shows.
+- **H, P and M do nothing with a Russian keyboard layout.** Each has a button too.
+
+### Tried, with nothing wrong
+
+- Taps at 500 random points on the socks of two fifth heaps on phones, with four widths of finger. None went to another sock.
+- Double clicks and double taps, at full speed and in seven sizes of window, on Your eye chart, Practice toes, Pause, Start over and Stop practicing.
+- Three ways into a pause and five ways out, with a sock in hand. Escape and an arrow after a click on the lifted sock, the words, the puppet, the clock and the wall. In five heaps, with no hint, one and two, the arrows led from every sock that wasn't faded to every other.
+- Storage that was full for two washes and then freed, which lost neither. Storage that the browser blocks, and storage that another tab clears. Leaving in the middle of a heap and coming Back, after another tab had finished a wash.
+- A hint with a sock in hand, in 13 sizes of window. The first screen, both dialogs and the report with a desktop's scroll bars, down to 320 by 200. A clock of up to 17 hours in a narrow window.
+- Having a near twin was no clue in 2,000 deals each of twelve recipes, straight from `knit`. The pair's largest lead was 9 points, with 17 toe twins, as README.md says.
