@@ -160,3 +160,28 @@ test "with nowhere to save, the report still charts its wash" {
   finish_wash(tab, 1s)
   expect read_chart(tab) == flawless_chart
 }
+
+test "falling for one toe twin in every heap is a blind spot from the fourth wash on" {
+  set_time_limit(5m)
+  tab = start_wash()
+  for washes in 1..=11 {
+    finish_wash(tab, 0s, mistakes: List.filled(5, ["toe"]))
+    tab.click("Copy result")
+    is_named = washes >= 4
+    expect read_chart(tab)[0]
+      == if is_named { "Your eye checks toes last" } else { "No blind spot yet" }
+    expect tab.count(css(".features li:has(.worst)", showing: "toes")) == Int(is_named)
+    expect (tab.copied() else "").ends_with("My eye checks toes last.") == is_named
+    for (after, slips, chances, others) in [(3, 15, 145, 15), (4, 20, 195, 20), (11, 50, 500, 50)] {
+      if washes != after { continue }
+      expect read_chart(tab)[1..] == [
+        "toes: {slips} slips in {chances} chances",
+        "cuffs: 0 slips in {others} chances",
+        "heels: 0 slips in {others} chances",
+        "patterns: 0 slips in {others} chances",
+      ]
+    }
+
+    tab.click("Wash again")
+  }
+}
