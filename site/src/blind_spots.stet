@@ -22,6 +22,12 @@ fn is_beyond_luck(slips: Int, chances: Int, all_slips: Int, all_chances: Int) ->
   // She's never told of a feature in which she slips no more often than she does overall.
   claim if result { slips * all_chances > all_slips * chances }
 
+  // However many chances it has, a feature that has all of her slips is named once the others have
+  // had enough for five slips at the same rate.
+  claim if slips == all_slips and slips >= 3 and slips * (all_chances - chances) >= 5 * chances {
+    result
+  }
+
   share = all_slips * chances
   excess = slips * all_chances - share
   slips >= fewest_slips and excess >= 0 and excess * excess >= 4 * share * all_chances

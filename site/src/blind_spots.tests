@@ -44,17 +44,15 @@ test "blind spots and the order agree with the rules worked out in fractions" (s
   }
 }
 
-// The scores of ten washes, as their recipes would deal them to a player who falls for each near
-// twin with the same probability.
-fn ten_even_washes(probability: F64, edit rng: Rng) -> List<Score> {
+// The scores of ten washes, as their recipes would deal them. `slips_in` says how many of a heap's
+// near twins the player falls for, given their kind and how many there are.
+fn ten_washes(slips_in: fn(Feature, Int) -> Int) -> List<Score> {
   var skips = Tally {}, washes = List<Score>()
   for _ in 0..10 {
     var recipe = Recipe.first(skips), heaps = List<Score>()
     for _ in 0..heaps_per_wash {
       chances = Feature.all.map(feature => recipe.near_twins.at(feature))
-      slips = chances
-        .map(count => List.filled_by(Size(count), _ => rng.chance(probability)))
-        .map(falls => Int(falls.count(fell => fell)))
+      slips = Feature.all.map(feature => slips_in(feature, chances[Int(feature)]))
       heaps.push(score_of(slips, chances))
       skips = Tally.by(feature => slips[Int(feature)])
       recipe = recipe.next(skips)
@@ -66,6 +64,13 @@ fn ten_even_washes(probability: F64, edit rng: Rng) -> List<Score> {
   washes
 }
 
+// A player who falls for each near twin with the same probability.
+fn ten_even_washes(probability: F64, edit rng: Rng) -> List<Score> {
+  ten_washes((_, chances) => {
+    List.filled_by(Size(chances), _ => rng.chance(probability)).count(fell => fell)
+  })
+}
+
 // The worst is about one chart in twenty, for a player who falls for one or two in a hundred.
 test "luck alone gives a blind spot on at most one chart in ten, however many washes it has" {
   set_time_limit(120s)
@@ -75,4 +80,17 @@ test "luck alone gives a blind spot on at most one chart in ten, however many wa
   for size in 1..=10 {
     expect players.count(washes => not blind_spots(add_up(washes[..size])).is_empty()) <= 100
   }
+}
+
+test "a player who slips in one feature in every heap, and in no other, is told just that" (
+  seed: u32,
+) {
+  var rng = random.new(seed)
+  weak = each(Feature.all)
+  most = 1 + rng.below(18)
+  washes = ten_washes((feature, chances) => {
+    if feature == weak { 1 + rng.below(min(most, chances)) } else { 0 }
+  })
+
+  for size in 4..=10 { expect blind_spots(add_up(washes[..size])) == [weak] }
 }
