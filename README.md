@@ -28,7 +28,7 @@ A sock that you pick up is *lifted* into the puppet's speech bubble, where it sh
 It covers the last ten finished washes, and is kept in the browser. It's on the report, and once it has a wash, the first screen opens it too.
 
 - A *chance* is one of a heap's near twins, and a *slip* is a false match between near twins. Falling for the same two again is no new slip, with the true pair counted as one sock. A heap in which a hint was taken gives no chances and no slips.
-- A feature's *fair share* is all the slips, times its chances, divided by all the chances. It's a *blind spot* if it has at least three slips, and exceeds its fair share by at least twice that share's square root.
+- A feature's *fair share* is all the slips, times its chances, divided by all the chances. Its *excess* is its slips less its fair share. It's a *blind spot* if it has at least three slips, its excess is above zero, and the excess squared is at least five times its fair share, times the fraction of all chances that belong to the other three features. No rounding decides a close call. Only the figures are saved, so a chart is always judged by this rule.
 - The heading names every blind spot, and so does Copy result. The bars go from the most slips per chance to the fewest, with ties in the order cuffs, heels, toes, patterns. Below them are the washes, newest first.
 
 ## Practice
@@ -70,7 +70,7 @@ The proofs cover the game's rules, and not the page. So for every rule below, it
 | **A wash keeps its score.** | Its heaps have 12, 15, 18, 21 and 24 socks, and each has to be solved before the next. A tap, a hint or passing time moves no sock, and changes no earlier heap. A heap's clock stops when its pair is found. The wash's skips and false matches are the sums of its heaps'. | Every time that's shown, including pauses, penalties and the best time. The all-time skips. |
 | **The report names the right features.** | The features that it picks are those with the most skips, and its bars are in order. | The wording, and the bars' lengths. |
 | **Slips and chances are counted fairly.** | A heap's chances are its near twins, and its slips are those of them that were falsely matched, once each. A heap with a hint has neither. No feature ever has more slips than chances, in a heap, a wash or the chart. | That a saved chart with more slips than chances is set aside. |
-| **The chart allows for luck.** | A finished wash goes to the top of the chart, which keeps the nine before it, and an unfinished one leaves it alone. Its figures are the sums of its washes'. The blind spots are just those that the rule gives, and each has more slips per chance than all four features together. No bar has more slips per chance than the one above it. | That each wash is charted just once, and with the right time. The order of ties, the bars' lengths, and that the chart outlasts a reload. That luck alone seldom makes a blind spot. |
+| **The chart allows for luck.** | A finished wash goes to the top of the chart, which keeps the nine before it, and an unfinished one leaves it alone. Its figures are the sums of its washes'. The blind spots are just those that the rule gives, and each has more slips per chance than all four features together. A feature that has all of the slips, and at least three, is named once the others have had enough chances for five slips at the same rate. No bar has more slips per chance than the one above it. | That each wash is charted just once, and with the right time. The order of ties, the bars' lengths, and that the chart outlasts a reload. That luck alone seldom makes a blind spot. That a player who slips in one feature in every heap, and in no other, is told so by her fourth wash. |
 | **A practice changes nothing that's kept.** | A practice leaves the whole history as it was, and never sets a best time. It's of one feature through all five heaps, and its first has two near twins of that kind and one of each other. The rules above hold for it too, and its extra skip is in no count. | That the buttons start, repeat and stop the right thing. That it has no recipe that a wash can't reach, so the tests of a wash's heaps cover it. What the puppet and the report say. |
 
 ### Where the proofs and the tests stop
@@ -79,7 +79,7 @@ The proofs cover the game's rules, and not the page. So for every rule below, it
 - **It isn't proved that a heap can always be dealt.** A random search proposes each heap and each sock's place, and the rules are checked on every deal. What's proved is that nothing gets past those checks. A test deals every recipe that a player can reach, apart from those that only swap the features around. Another shows that even the hardest are found so often that giving up, which would stop the deal with an error, is out of the question.
 - **Layout is tested only at the browser's usual font size,** in 168 sizes of window from 320 by 200 up, and in 14 widths for the chart and the table. With a larger font the lifted sock can be too small to read, as REVIEWS.md shows.
 - **That having a near twin is no clue is measured,** over 200 deals of each of those recipes. The pair is dealt to have one as often as any other sock. The exception is a fifth heap with 17 or 18 near twins of one kind, where it can be some 10 percentage points ahead. How many near twins a sock has, and of which kinds, isn't evened out.
-- **That luck seldom makes a blind spot is measured,** on charts of one to ten washes, with 1,000 simulated players at each of nine rates of slipping. Each falls for every near twin with the same probability, and is dealt the real recipes. At worst about one chart in twenty has a blind spot. That's for any one chart, so over many washes such a player may well see one come and go.
+- **That luck seldom makes a blind spot is measured,** on charts of one to ten washes, with 1,000 simulated players at each of ten rates of slipping. Each falls for every near twin with the same probability, and is dealt the real recipes. At worst about one chart in fifteen has a blind spot. That's for any one chart, so over many washes such a player may well see one come and go.
 - **The screen's pixels are checked in just a few windows:** all five heaps of a wide one, and a first heap on a phone and zoomed in. There, test/pixels.mjs has to find every cuff, heel, toe and pattern in its own colors, on the lifted sock too. Elsewhere, `sock_view.tests` only checks that no style sheet repaints them.
 - **The other tests read the page's markup.** `giveaways.tests` compares the pair with other socks by a list of attributes, so one that isn't listed would get past it.
 

@@ -5,14 +5,17 @@ import ./tally { Tally }
 
 const fewest_slips = 3
 
-// A feature's fair share is all the slips, times its chances, over all the chances. A blind spot
-// exceeds that by at least twice its square root. Both sides are multiplied by all the chances and
-// then squared, so that no rounding decides a close call.
+// A feature's fair share is all the slips, times its chances, over all the chances, and its excess
+// is its slips less that. A blind spot's excess, squared, is at least five times its fair share,
+// times the fraction of the chances that are the other features'. Both sides are multiplied by the
+// square of all the chances, so that no rounding decides a close call.
 spec fn is_blind_spot(slips: Int, chances: Int, all_slips: Int, all_chances: Int) -> Bool {
   opaque
 
   spec excess = slips * all_chances - all_slips * chances
-  slips >= 3 and excess >= 0 and excess * excess >= 4 * (all_slips * chances) * all_chances
+  slips >= 3
+    and excess > 0
+    and excess * excess >= 5 * (all_slips * chances) * (all_chances - chances)
 }
 
 fn is_beyond_luck(slips: Int, chances: Int, all_slips: Int, all_chances: Int) -> Bool {
@@ -30,7 +33,7 @@ fn is_beyond_luck(slips: Int, chances: Int, all_slips: Int, all_chances: Int) ->
 
   share = all_slips * chances
   excess = slips * all_chances - share
-  slips >= fewest_slips and excess >= 0 and excess * excess >= 4 * share * all_chances
+  slips >= fewest_slips and excess > 0 and excess * excess >= 5 * share * (all_chances - chances)
 }
 
 pub fn blind_spots(score: Score) -> List<Feature> {

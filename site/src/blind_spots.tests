@@ -3,7 +3,7 @@ import ./recipe { Recipe, heaps_per_wash }
 import ./score { add_up, score_of }
 import ./tally { Tally }
 
-test "a blind spot has three slips, and twice the root of its fair share over that share" {
+test "a blind spot has three slips, and more of an excess than luck explains" {
   even = [15, 15, 15, 15]
   expect blind_spots(score_of([0, 3, 0, 0], even)) == [:heel]
   expect blind_spots(score_of([0, 3, 1, 0], even)) == [:heel]
@@ -13,6 +13,15 @@ test "a blind spot has three slips, and twice the root of its fair share over th
   expect blind_spots(score_of([0, 7, 8, 0], even)) == [:toe]
   expect blind_spots(score_of([1, 0, 5, 0], [5, 5, 45, 5])) == []
   expect blind_spots(score_of([0, 0, 0, 0], [0, 0, 0, 0])) == []
+}
+
+test "an exact tie is a blind spot, and with one chance more it isn't" {
+  expect blind_spots(score_of([0, 0, 5, 0], [10, 10, 30, 10])) == [:toe]
+  expect blind_spots(score_of([0, 0, 5, 0], [10, 10, 31, 10])) == []
+}
+
+test "a feature that has all of the chances has no excess, so it's no blind spot" {
+  expect blind_spots(score_of([0, 0, 5, 0], [0, 0, 30, 0])) == []
 }
 
 test "a feature that's far below its fair share is no blind spot" {
@@ -34,9 +43,11 @@ test "blind spots and the order agree with the rules worked out in fractions" (s
     score = score_of(slips, chances)
     expect blind_spots(score) == Feature.all.filter(feature => {
       share = F64(slips.sum() * chances[Int(feature)]) / F64(chances.sum())
+      excess = F64(slips[Int(feature)]) - share
+      others = 1.0 - F64(chances[Int(feature)]) / F64(chances.sum())
 
       // The last term keeps an exact tie from being rounded away.
-      slips[Int(feature)] >= 3 and F64(slips[Int(feature)]) - share >= 2.0 * share.sqrt() - 1e-12
+      slips[Int(feature)] >= 3 and excess > 0.0 and excess * excess >= 5.0 * share * others - 1e-12
     })
 
     expect weakest_first(score)
@@ -71,10 +82,10 @@ fn ten_even_washes(probability: F64, edit rng: Rng) -> List<Score> {
   })
 }
 
-// The worst is about one chart in twenty, for a player who falls for one or two in a hundred.
+// The worst is about one chart in fifteen, for a player who falls for one or two in a hundred.
 test "luck alone gives a blind spot on at most one chart in ten, however many washes it has" {
   set_time_limit(120s)
-  percent = each(0.5, 1.0, 2.0, 3.0, 5.0, 10.0, 20.0, 50.0, 90.0)
+  percent = each(0.5, 1.0, 1.5, 2.0, 3.0, 5.0, 10.0, 20.0, 50.0, 90.0)
   var rng = random.new(1)
   players = List.filled_by(1_000, _ => ten_even_washes(percent / 100.0, edit rng))
   for size in 1..=10 {

@@ -66,3 +66,12 @@ test "the largest numbers that a saved chart may have can be shown" {
   ]
   expect charted_washes(tab).size == 10
 }
+
+test "a saved chart keeps its figures, and is judged by them to the last chance" {
+  (chances, verdict) = each((30, "Your eye checks toes last"), (31, "No blind spot yet"))
+  tab = open_tab("/")
+  tab.store(:local, "history", saved_chart(1, 40_000, 5, chances).replace(":9", ":10"))
+  tab.click("Your eye chart")
+  expect read_chart(tab)[..3]
+    == [verdict, "toes: 5 slips in {chances} chances", "cuffs: 0 slips in 10 chances"]
+}
