@@ -10,9 +10,16 @@ It's written in Stet, whose pages are experimental. It has been tried only in Ch
 
     stet run --watch       # serves it at http://127.0.0.1:8080, and needs Node 22.15 or later
     stet test              # runs the tests, some of them in Chromium
-    stet test --scripts    # also checks the socks' pixels
+    stet test --scripts    # also checks the socks' pixels, and larger fonts
+    slow/every_font.sh     # checks the layout at every font from 16 to 24 pixels
     stet prove             # proves the claims
     stet release           # writes the site to site/dist
+
+## Limits
+
+- **All that's promised below about room holds for a default font of 16 to 24 pixels,** in a window of at least 320 by 200. Words grow with the font wherever there's room, so in the smallest windows the heap's screen stays as it is at 16.
+- **In forced colors,** such as a high-contrast theme, the bars of the report and the chart vanish. Their figures still show.
+- **The letter keys H, P and M do nothing in another alphabet's layout,** such as Russian. Each has a button too.
 
 ## The sock in your hand
 
@@ -77,7 +84,7 @@ The proofs cover the game's rules, and not the page. So for every rule below, it
 
 - **No proof covers the views, or the page's state in `game`.** `model.tests` plays the page at random beside a plain model of taps, lifts, hints, pauses and the clock.
 - **It isn't proved that a heap can always be dealt.** A random search proposes each heap and each sock's place, and the rules are checked on every deal. What's proved is that nothing gets past those checks. A test deals every recipe that a player can reach, apart from those that only swap the features around. Another shows that even the hardest are found so often that giving up, which would stop the deal with an error, is out of the question.
-- **Layout is tested only at the browser's usual font size,** in 168 sizes of window from 320 by 200 up, and in 14 widths for the chart and the table. With a larger font the lifted sock can be too small to read, as REVIEWS.md shows.
+- **Layout is tested in a spread of windows,** from 320 by 200 up. At the usual font that's 168 sizes, and 14 widths for the chart and the table. test/large_fonts.mjs tries 41 sizes and 11 widths at 20 and 24 pixels, and slow/every_font.sh tries 201 sizes at every whole font from 16 to 24.
 - **That having a near twin is no clue is measured,** over 200 deals of each of those recipes. The pair is dealt to have one as often as any other sock. The exception is a fifth heap with 17 or 18 near twins of one kind, where it can be some 10 percentage points ahead. How many near twins a sock has, and of which kinds, isn't evened out.
 - **That luck seldom makes a blind spot is measured,** on charts of one to ten washes, with 1,000 simulated players at each of ten rates of slipping. Each falls for every near twin with the same probability, and is dealt the real recipes. At worst about one chart in fifteen has a blind spot. That's for any one chart, so over many washes such a player may well see one come and go.
 - **The screen's pixels are checked in just a few windows:** all five heaps of a wide one, and a first heap on a phone and zoomed in. There, test/pixels.mjs has to find every cuff, heel, toe and pattern in its own colors, on the lifted sock too. Elsewhere, `sock_view.tests` only checks that no style sheet repaints them.
@@ -94,7 +101,7 @@ The proofs cover the game's rules, and not the page. So for every rule below, it
 
 ## The code
 
-It's all in site/src, apart from one script in test.
+It's all in site/src, apart from the scripts in test and slow.
 
 - **The rules** have no vars or views. Start with `sock`, `heap`, `recipe`, `hunt` and `wash`, then `score`, `blind_spots` and `chart` for the eye chart, and `footprint` and `pile` for how socks lie. `knitting` and `tossing` are the searches.
 - **The state** is in `game`.

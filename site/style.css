@@ -16,6 +16,10 @@
   --font-sans: ui-rounded, "Nunito", "Varela Round", "Trebuchet MS", system-ui, sans-serif;
   --font-heading: var(--font-sans);
 
+  /* This is a rem for whatever can't wrap. It grows past 16 pixels with the browser's font only
+     while the window stays 20 of it wide, as the narrowest is. */
+  --narrow-rem: min(1rem, max(16px, 100vw / 20));
+
   /* The socks' colors are chosen to be told apart on a light ground. */
   color-scheme: only light;
 }
@@ -37,7 +41,7 @@ h2 {
 
 button {
   min-height: 2.75rem;
-  padding-inline: 1.1rem;
+  padding-inline: calc(1.1 * var(--narrow-rem));
   border: 2px solid var(--ink);
   color: var(--ink);
   background: var(--paper);
@@ -77,7 +81,7 @@ button.primary:hover:enabled {
 }
 
 .panel {
-  padding: clamp(1rem, 3.5vw, 2rem);
+  padding: clamp(var(--narrow-rem), 3.5vw, 2rem);
   border: 2px solid var(--ink);
   border-radius: 1.75rem;
   background: var(--paper);

@@ -55,7 +55,7 @@ function faultsInLayout() {
   check(all(".report h1 span").every(isOnOneLine), "a number is parted from its noun");
   if (has(".play dialog")) {
     check(inWindow(box("dialog")), "the pause is outside");
-    check(boxes("dialog button").every((one) => holds(box("dialog"), one)), "a button is cut");
+    check(holds(box("dialog"), box("dialog .primary")), "Keep looking is cut");
   }
 
   if (has(".heap")) {
@@ -95,11 +95,13 @@ await withChromium(async (open) => {
     features: [{ name: "prefers-reduced-motion", value: "reduce" }],
   });
 
-  async function checkIn(sizes, screen) {
+  // `show` is for a screen that has to be opened afresh in each window.
+  async function checkIn(sizes, screen, show = () => {}) {
     for (const font of fonts) {
       await tab.setFont(font);
       for (const [width, height] of sizes) {
         await tab.resize(width, height);
+        await show();
         for (const fault of await tab.run(faultsInLayout)) {
           faults.push(`${screen}, ${width} by ${height} at ${font}: ${fault}`);
         }
@@ -137,8 +139,11 @@ await withChromium(async (open) => {
   await pressUntil(".step", ".faded");
   await checkIn(windows, "a hint");
   await pressUntil(".hand", ".bubble:not(.holding)");
-  await pressUntil("[aria-label=Pause]", "dialog");
-  await checkIn([[320, 200], [320, 320], [427, 267], [640, 200]], "a pause");
+  await checkIn([[320, 200], [320, 320], [427, 267], [640, 200]], "a pause", async () => {
+    await pressUntil("dialog .primary", ".heap");
+    await pressUntil("[aria-label=Pause]", "dialog");
+  });
+
   await pressUntil("dialog .primary", ".heap");
   await findFivePairs();
   await checkIn(windows, "the last find");

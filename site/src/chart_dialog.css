@@ -1,13 +1,13 @@
 :global(dialog.eye-chart) {
   width: 44rem;
-  max-width: calc(100vw - 1.5rem);
-  padding: clamp(1rem, 3.5vw, 2rem);
+  max-width: calc(100vw - 1.5 * var(--narrow-rem));
+  padding: clamp(var(--narrow-rem), 3.5vw, 2rem);
 }
 
 button {
   position: absolute;
   top: 0.75rem;
-  right: 0.75rem;
+  right: calc(0.75 * var(--narrow-rem));
   z-index: 1;
 }
 

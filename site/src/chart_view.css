@@ -69,8 +69,9 @@ button {
 /* With no room for it all on one line, a feature's bar and button go below its words. */
 @container (max-width: 32rem) {
   .features li {
-    grid-template-columns: auto 1fr 9.25rem;
-    gap: 0.1rem 0.4rem;
+    grid-template-columns: auto 1fr calc(9.25 * var(--narrow-rem));
+    gap: 0.1rem calc(0.4 * var(--narrow-rem));
+    font-size: calc(0.875 * var(--narrow-rem));
   }
 
   h2 + p,
@@ -81,7 +82,7 @@ button {
 
   .slips {
     grid-area: 1 / 2 / auto / -1;
-    font-size: 0.9rem;
+    font-size: calc(0.9 * var(--narrow-rem));
   }
 
   .features li > :global(.track) {
@@ -90,5 +91,6 @@ button {
 
   button {
     padding-inline: 0;
+    font-size: calc(0.85 * var(--narrow-rem));
   }
 }

@@ -31,7 +31,7 @@
     padding: 0;
     border: none;
     box-shadow: none;
-    font-size: clamp(0.75rem, 3.4vw, 0.85rem);
+    font-size: clamp(0.75 * var(--narrow-rem), 3.4vw, 0.85rem);
     line-height: 1.3;
   }
 

@@ -6,7 +6,7 @@
 }
 
 /* A short window has room for only two rows of buttons. */
-@media (max-height: 20rem) {
+@media (max-height: 320px) {
   button {
     padding-inline: 0.5rem;
     font-size: 0.8rem;

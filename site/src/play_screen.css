@@ -1,3 +1,21 @@
+/* This screen doesn't scroll, so a rem grows past 16 pixels with the browser's font only while the
+   window, measured in rems, stays too large for any of the small layouts below. Their limits are in
+   pixels, since a media query's rem is always the browser's own. */
+:global(html:has(.play)) {
+  font-size: min(100%, max(16px, min(100vw / 39, 100vh / 21)));
+
+  /* Words can wrap and scroll, so they grow sooner. This is for the font-size of an element that
+     inherits the browser's own from .play. */
+  --word-rem: min(1em, max(16px, min(100vw / 34, 100vh / 13)));
+}
+
+@media (orientation: portrait) {
+  :global(html:has(.play)) {
+    font-size: min(100%, max(16px, min(100vw / 20, 100vh / 29)));
+    --word-rem: min(1em, max(16px, min(100vw / 16, 100vh / 29)));
+  }
+}
+
 /* No part's size depends on its words, so the heap never shifts under the player's finger. From 320
    by 200 up, the other parts leave it at least half of the window's width and half of its height. */
 .play {
@@ -9,6 +27,7 @@
   gap: 0.5rem 1.25rem;
   height: 100dvh;
   padding: 0 1.25rem 1.25rem;
+  font-size: medium;
 }
 
 header {
@@ -60,6 +79,10 @@ hgroup p {
   box-shadow: 0 5px 0 var(--shade);
 }
 
+.basket :global(dialog) {
+  font-size: calc(0.875 * var(--word-rem));
+}
+
 .sheet {
   position: relative;
   height: 100%;
@@ -92,7 +115,7 @@ aside {
   max-height: calc(100% - 1.1rem);
   margin: 0 0 1.1rem;
   padding: 0;
-  font-size: clamp(0.8rem, 2.3vh, 1.1rem);
+  font-size: clamp(0.8 * var(--word-rem), 2.3vh, 1.1 * var(--word-rem));
 }
 
 .bubble p {
@@ -155,7 +178,7 @@ aside {
     grid-template:
       "header" clamp(3.5rem, 8vh, 6rem)
       "basket" minmax(0, 1fr)
-      "aside" min(10rem, 50dvh - 7rem)
+      "aside" min(10 * var(--word-rem), 50dvh - 7rem)
       / minmax(0, 1fr);
     padding: 0 0.4rem 0.6rem;
   }
@@ -182,7 +205,7 @@ aside {
     align-self: stretch;
     max-height: none;
     margin: 0;
-    font-size: clamp(0.78rem, 3.7vw, 1.15rem);
+    font-size: clamp(0.78 * var(--word-rem), 3.7vw, 1.15 * var(--word-rem));
   }
 
   .bubble p {
@@ -191,7 +214,7 @@ aside {
 }
 
 /* A small window, such as one that's zoomed in, has thin margins and a smaller button. */
-@media (orientation: landscape) and (max-width: 38rem), (max-height: 20rem), (orientation: portrait) and (max-height: 28rem) {
+@media (orientation: landscape) and (max-width: 608px), (max-height: 320px), (orientation: portrait) and (max-height: 448px) {
   .play {
     gap: 0.25rem 0.4rem;
     padding: 0 0.4rem 0.5rem;
@@ -217,14 +240,14 @@ aside {
   }
 }
 
-@media (orientation: landscape) and (max-width: 38rem) {
+@media (orientation: landscape) and (max-width: 608px) {
   .play {
     grid-template-columns: min(13rem, 36vw) minmax(0, 1fr);
   }
 }
 
 /* A short one has no room for the puppet. */
-@media (max-height: 20rem), (orientation: portrait) and (max-height: 28rem) {
+@media (max-height: 320px), (orientation: portrait) and (max-height: 448px) {
   aside {
     grid-template: "bubble" minmax(0, 1fr) "step" auto / minmax(0, 1fr);
     gap: 0.25rem 0.4rem;
@@ -242,7 +265,7 @@ aside {
   }
 }
 
-@media (orientation: portrait) and (max-height: 28rem) {
+@media (orientation: portrait) and (max-height: 448px) {
   .play {
     grid-template-rows: 3.5rem minmax(0, 1fr) min(6rem, 50dvh - 6rem);
   }
@@ -322,7 +345,7 @@ aside {
 }
 
 /* In the smallest windows it has no room to spare, so it grows over the title. */
-@media (orientation: landscape) and (max-width: 34rem) and (max-height: 28rem) {
+@media (orientation: landscape) and (max-width: 544px) and (max-height: 448px) {
   .bubble.holding {
     max-height: none;
     margin-top: -3.5rem;

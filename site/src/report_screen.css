@@ -4,7 +4,7 @@
   gap: 1.25rem;
   max-width: 60rem;
   margin-inline: auto;
-  padding: 1rem 0.75rem 3rem;
+  padding: 1rem calc(0.75 * var(--narrow-rem)) 3rem;
 }
 
 .line {
@@ -22,7 +22,7 @@
 h1 {
   margin: 0;
   outline: none;
-  font-size: clamp(1.6rem, 4vw, 2.4rem);
+  font-size: clamp(1.6 * var(--narrow-rem), 4vw, 2.4rem);
   line-height: 1.1;
 }
 

@@ -15,7 +15,7 @@
 h1 {
   grid-area: title;
   margin: 0;
-  font-size: clamp(2rem, 6vw, 4rem);
+  font-size: clamp(2 * var(--narrow-rem), 6vw, 4rem);
   line-height: 1.05;
   text-align: center;
 }
@@ -78,9 +78,9 @@ figcaption strong {
 }
 
 button.primary {
-  min-height: 3.5rem;
-  padding-inline: 2.2rem;
-  font-size: 1.25rem;
+  min-height: calc(3.5 * var(--narrow-rem));
+  padding-inline: calc(2.2 * var(--narrow-rem));
+  font-size: calc(1.25 * var(--narrow-rem));
 }
 
 @media (orientation: portrait), (max-width: 34rem) {
@@ -88,11 +88,11 @@ button.primary {
     grid-template: "title" auto "host" auto "panel" auto / minmax(0, 1fr);
     gap: 1rem;
     max-width: 40rem;
-    padding-inline: 0.75rem;
+    padding-inline: calc(0.75 * var(--narrow-rem));
   }
 
   .host {
-    grid-template-columns: 7rem 1fr;
+    grid-template-columns: calc(7 * var(--narrow-rem)) 1fr;
     align-items: center;
     gap: 0.6rem;
   }

@@ -41,6 +41,7 @@ function connect(browser) {
   return (method, params = {}, sessionId = undefined) =>
     new Promise((resolve, reject) => {
       waiting.set(++lastId, { resolve, reject });
+      setTimeout(() => reject(new Error(`${method} had no answer`)), 60_000).unref();
       browser.stdio[3].write(JSON.stringify({ id: lastId, method, params, sessionId }) + "\0");
     });
 }
@@ -126,6 +127,7 @@ export async function withChromium(use) {
     stdio: ["ignore", "ignore", "ignore", "pipe", "pipe"],
   });
 
+  const closed = once(browser, "close");
   const send = connect(browser);
   let context;
 
@@ -153,8 +155,9 @@ export async function withChromium(use) {
   try {
     await use(open);
   } finally {
-    send("Browser.close");
-    await once(browser, "exit");
+    // Asked politely, Chromium sometimes never ends.
+    browser.kill("SIGKILL");
+    await closed;
     server.close();
     rmSync(profile, { recursive: true, force: true, maxRetries: 5 });
   }
