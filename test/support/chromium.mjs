@@ -6,6 +6,7 @@ import { mkdtempSync, readFileSync, rmSync } from "node:fs";
 import { createServer } from "node:http";
 import { tmpdir } from "node:os";
 import { extname, join } from "node:path";
+import { setTimeout as sleep } from "node:timers/promises";
 
 const types = { ".html": "text/html", ".css": "text/css", ".js": "text/javascript" };
 
@@ -67,7 +68,7 @@ class Tab {
   async waitFor(selector) {
     for (let tries = 0; tries < 600; tries++) {
       if (await this.count(selector)) return;
-      await new Promise((resolve) => setTimeout(resolve, 100));
+      await sleep(100);
     }
 
     throw new Error(`${selector} never showed`);
@@ -91,6 +92,24 @@ class Tab {
 
   setFont(pixels) {
     return this.send("Page.setFontSizes", { fontSizes: { standard: pixels } });
+  }
+
+  middleOf(selector) {
+    return this.run((selector) => {
+      const box = document.querySelector(selector).getBoundingClientRect();
+      return { x: box.x + box.width / 2, y: box.y + box.height / 2 };
+    }, selector);
+  }
+
+  // `type` is "Start", "Move" or "End", and `time` is when it happened, as from Date.now.
+  touch(type, touchPoints, time = Date.now()) {
+    const event = { type: `touch${type}`, touchPoints, timestamp: time / 1000 };
+    return this.send("Input.dispatchTouchEvent", event);
+  }
+
+  // The finger doesn't wait for a busy page before it leaves.
+  tap(point, time = Date.now()) {
+    return Promise.all([this.touch("Start", [point], time - 30), this.touch("End", [], time)]);
   }
 
   // Selectors for two socks that differ in these parts, such as "toe", and in no others.
