@@ -1,4 +1,4 @@
-import test_tabs { BrowserTab, css, wait }
+import test_tabs { BrowserTab, css, open_blank_tab, wait }
 import ./player {
   ask_for_hint, clock, fall_for, find_pair, near_twin_counts, pairs_differing_in, read_heap, sock,
   solve, start_wash, tap,
@@ -98,6 +98,27 @@ test "a double click on the last button doesn't throw the report away" {
 
   tab.click("Wash again")
   expect tab.is_visible("Nothing got past your eye")
+}
+
+test "a double click on Keep looking buys no hint, where Hint is under it" {
+  tab = open_blank_tab()
+  tab.add_touch_screen()
+  tab.resize(320, 200)
+  tab.visit("/")
+  tab.click("Start the wash")
+  wait(1s)
+  hint = tab.bounding_box("Hint (+10 s)")
+  tab.click("Pause")
+  wait(1s)
+  button = tab.bounding_box("Keep looking")
+  (x, y) = (max(hint.x, button.x) + 12.0, max(hint.y, button.y) + 12.0)
+  tab.point_at("Keep looking", x - button.x, y - button.y)
+  for _ in 0..2 {
+    tab.pointer_down()
+    tab.pointer_up()
+  }
+
+  expect tab.count(css(".step:hover")) == 1 and clock(tab) == "1.0 s"
 }
 
 test "a double click on a sock counts as one tap" {
