@@ -1,11 +1,12 @@
 import ./commands
 import ./game
 import ./play_screen { PlayScreen }
+import ./presses
 import ./report_screen { ReportScreen }
 import ./welcome_screen { WelcomeScreen }
 
 view Page() {
-  <main on.keydown={commands.press(event)}>
+  <main on.keydown={commands.press(event)} on.pointerdown={presses.note_pointer_down(event)}>
     if game.wash is some(wash) {
       if game.stage == :reporting { <ReportScreen wash={wash}/> } else { <PlayScreen wash={wash}/> }
     } else {

@@ -3,6 +3,7 @@ import ./blind_spots { blind_spots, weakest_first }
 import ./chart { Chart }
 import ./findings { verdict }
 import ./game
+import ./presses
 import ./ranking_view { Bar }
 import ./score { Score }
 import ./sock { Feature }
@@ -26,7 +27,9 @@ pub view EyeChart(chart: Chart) {
           <span class="slips">
             {words.slips(@score.slips.at(feature), @score.chances.at(feature))}
           </span>
-          <button on.click={game.start(practicing: feature)}>"Practice {feature.name}s"</button>
+          <button on.click={game.start(presses.of_click(event), practicing: feature)}>
+            "Practice {feature.name}s"
+          </button>
         </li>
       }
     </ol>

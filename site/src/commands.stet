@@ -2,6 +2,7 @@
 import widgets/shortcuts
 import ./game
 import ./heap_view
+import ./presses
 import ./sound
 import ./steering { direction_of, next_sock }
 
@@ -29,7 +30,7 @@ pub fn press(event: KeyEvent) {
   command = @listener.press(event, all) else return
   match command {
     :put_down => game.put_down()
-    :hint => game.take_hint()
+    :hint => game.take_hint(presses.of_key(event))
     :pause => game.pause()
     :sound => sound.toggle()
   }

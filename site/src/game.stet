@@ -3,6 +3,7 @@ import random { Rng }
 import storage
 import ./history { History, read_history }
 import ./news { News }
+import ./presses { Press }
 import ./sock { Feature }
 import ./sound
 import ./wash { Wash }
@@ -44,17 +45,9 @@ fn read_clock() {
   @clock_read_at = now
 }
 
-// One button often takes the place of another, as Hint does of Next heap. While this is running,
-// the costly ones ignore a press, which is likely to be the second half of a double click.
-action settle() {
-  restart if running
-
-  await sleep(500ms)
-}
-
 // Starts a practice of this feature, or else an ordinary wash.
-pub fn start(practicing: Feature? = none) {
-  if @stage == :reporting and settle.running { return }
+pub fn start(press: Press, practicing: Feature? = none) {
+  if @stage == :reporting and presses.is_too_soon(press) { return }
   var rng = new_rng()
   begin(match practicing {
     some(feature) => Wash.practice(feature, heap_aspect(), edit rng)
@@ -62,9 +55,9 @@ pub fn start(practicing: Feature? = none) {
   })
 }
 
-pub fn start_over() {
+pub fn start_over(press: Press) {
   current = @wash else return
-  start(practicing: current.practicing)
+  start(press, practicing: current.practicing)
 }
 
 pub fn stop_practicing() {
@@ -84,7 +77,7 @@ fn begin(take dealt: Wash) {
   @stage = :playing
   @news = :dealt
   @clock_read_at = Clock.monotonic()
-  settle()
+  presses.settle()
 }
 
 pub fn pause() {
@@ -95,11 +88,12 @@ pub fn pause() {
 pub fn resume() {
   read_clock()
   @stage = :playing
+  presses.settle()
 }
 
 pub fn show_report() {
   @stage = :reporting
-  settle()
+  presses.settle()
 }
 
 fn new_rng() -> Rng { random.new(Random.below(1 << 48)) }
@@ -140,10 +134,10 @@ pub fn put_down() {
   if @wash?.hunt.held is some(at) { tap(at) }
 }
 
-pub fn take_hint() {
-  if settle.running { return }
+pub fn take_hint(press: Press) {
+  if presses.is_too_soon(press) { return }
   edit current = @wash else return
   feature = current.take_hint() else return
   announce(:hinted(feature))
-  settle()
+  presses.settle()
 }

@@ -6,6 +6,7 @@ import ./heap_view { HeapOfSocks }
 import ./hunt { hint_penalty }
 import ./lifted_sock { LiftedSock }
 import ./pause_dialog { PauseDialog }
+import ./presses
 import ./puppet { Puppet }
 import ./ranking_view { Ranking }
 import ./recipe { heaps_per_wash }
@@ -98,7 +99,11 @@ view Narrator(wash: Wash) {
 
 view NextStep(wash: Wash) {
   if not wash.hunt.is_solved {
-    <button class="step" disabled={not wash.hunt.has_hint()} on.click={game.take_hint()}>
+    <button
+      class="step"
+      disabled={not wash.hunt.has_hint()}
+      on.click={game.take_hint(presses.of_click(event))}
+    >
       <Icon name={icons.lightbulb}/>
       "Hint (+{words.seconds(hint_penalty)})"
     </button>

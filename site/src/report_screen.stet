@@ -8,6 +8,7 @@ import ./findings { habit, headline, what_was_skipped }
 import ./game
 import ./heap_table { HeapTable }
 import ./history { History }
+import ./presses
 import ./ranking_view { Ranking }
 import ./score { Score }
 import ./sock { Feature }
@@ -36,9 +37,11 @@ pub view ReportScreen(wash: Wash) {
         </p>
         <Ranking skips={@skips}/>
         <div class="row">
-          <button class="primary" on.click={game.start()}>"Wash again"</button>
+          <button class="primary" on.click={game.start(presses.of_click(event))}>
+            "Wash again"
+          </button>
           if wash.practicing is not none {
-            <button on.click={game.start_over()}>"Practice again"</button>
+            <button on.click={game.start_over(presses.of_click(event))}>"Practice again"</button>
           } else {
             <button on.click={await share(wash)}>
               <Icon name={icons.clipboard}/>"Copy result"
