@@ -63,7 +63,7 @@ await withChromium(async (open) => {
   async function pause() {
     await tab.click("[aria-label=Pause]");
     await tab.waitFor("dialog");
-    await tab.run(() => Promise.all(document.getAnimations().map((one) => one.finished)).then(() => {}));
+    await tab.waitForStillness();
   }
 
   async function startOver() {

@@ -1,8 +1,10 @@
 // Plays with real fingers, in a real browser.
+import random { Rng }
 import test_tabs { BrowserTab, css, open_blank_tab, wait }
 import ./geometry { Point }
-import ./player { clock, find_pair, lifted, shapes_of }
+import ./player { clock, find_pair, lifted, parts, shapes_of }
 import ./polygons { middle }
+import ./words
 
 with test_tabs
 
@@ -57,4 +59,116 @@ test "one finger's tap picks a sock up, leaves it held, and gives it the focus" 
   tab.finger_up()
   wait(1s)
   expect lifted(tab) == 5 and tab.is_focused(css("#sock-5"))
+}
+
+// One finger's stay on a sock. Its times are steps of a gesture.
+data Stay { sock: Int, lands: Int, leaves: Int }
+
+fn random_gesture(socks: [Int], edit rng: Rng) -> List<Stay> {
+  fingers = 1 + rng.below(3)
+  var steps = List.filled_by(Size(2 * fingers), step => Int(step))
+  rng.shuffle(edit steps)
+  List.filled_by(Size(fingers), i => {
+    (a, b) = (steps[2 * i], steps[2 * i + 1])
+    Stay { sock: socks[rng.below(socks.size)], lands: min(a, b), leaves: max(a, b) }
+  })
+}
+
+// The README's rule: each is a tap as it leaves, but two that overlap on one sock are one.
+fn taps_of(stays: [Stay]) -> List<Int> {
+  stays
+    .filter(stay => {
+      not stays.any(other => other.sock == stay.sock and stay.lands < other.leaves < stay.leaves)
+    })
+    .sorted_by(stay => stay.leaves)
+    .map(stay => stay.sock)
+}
+
+test "however fingers overlap, each is one tap, in the order in which they leave" {
+  set_time_limit(5m)
+  tab = start_on_phone()
+  twin = find_pair(tab, []).0
+  socks = [0, 4, 8, 11].filter(at => at != twin)[..3]
+  var rng = random.new(1), held: Int? = none, time = 1s
+  for _ in 0..40 {
+    stays = random_gesture(socks, edit rng)
+    for step in 0..2 * stays.size {
+      for i, stay in stays {
+        if stay.lands == step { land(tab, i + 1, stay.sock, part: parts[i]) }
+        if stay.leaves == step { tab.finger_up(finger: i + 1) }
+      }
+    }
+
+    for at in taps_of(stays) {
+      if held is some(first) and first != at { time += 3s }
+      held = if held is none { at } else { none }
+    }
+
+    expect lifted(tab) == held and clock(tab) == words.time(time)
+  }
+}
+
+test "a drag, a pinch or a touch that's interrupted is no tap, and the next one is" {
+  set_time_limit(120s)
+  tab = start_on_phone()
+  socks = find_pair(tab, ["toe"])
+  for (fingers, dragged) in [(1, 0), (1, 1), (2, 0), (2, 1), (2, 2)] {
+    used = [socks.0, socks.1][..fingers]
+    for i, at in used { land(tab, i + 1, at) }
+
+    for i, at in used[..dragged] {
+      // It goes toward the middle of the heap, so as to stay on the screen.
+      from = spot_on(tab, at, "toe")
+      spot = from - from * (90.0 / from.length())
+      tab.finger_move(css(".heap"), spot.x, spot.y, finger: i + 1)
+    }
+
+    if dragged == 0 {
+      tab.cancel_touch()
+    } else {
+      for finger in 1..=fingers { tab.finger_up(finger: finger) }
+    }
+
+    expect lifted(tab) is none and clock(tab) == "1.0 s"
+  }
+
+  land(tab, 1, socks.0)
+  tab.finger_up()
+  expect lifted(tab) == socks.0
+}
+
+test "a finger on the lifted sock is a finger on that sock" {
+  set_time_limit(120s)
+  tab = start_on_phone()
+  for other in [none, some(5), some(7)] {
+    tab.tap(css("#sock-5 .toe"))
+    expect lifted(tab) == 5
+    spot = spot_on(tab, 5, "heel")
+    tab.finger_down(css(".lifted"), spot.x, spot.y)
+    if other is some(at) { land(tab, 2, at) }
+    tab.finger_up()
+    if other is not none { tab.finger_up(finger: 2) }
+    expect lifted(tab) == (if other == 7 { 7 } else { none }) and clock(tab) == "1.0 s"
+  }
+}
+
+test "a finger that finds the pair leaves the focus on Next heap" {
+  set_time_limit(120s)
+  tab = start_on_phone()
+  (first, second) = find_pair(tab, [])
+  for at in [first, second] { tab.tap(css("#sock-{at} .toe")) }
+
+  expect tab.is_focused("Next heap")
+}
+
+test "a finger that's on a sock when the game is paused doesn't spoil a later tap" {
+  set_time_limit(120s)
+  tab = start_on_phone()
+  land(tab, 1, 5)
+  tab.press("p")
+  tab.finger_up()
+  tab.click("Keep looking")
+  expect lifted(tab) is none
+  tab.tap(css("#sock-5 .toe"))
+  expect lifted(tab) == 5
 }

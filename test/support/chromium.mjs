@@ -74,6 +74,12 @@ class Tab {
     throw new Error(`${selector} never showed`);
   }
 
+  waitForStillness() {
+    return this.run(async () => {
+      await Promise.allSettled(document.getAnimations().map((animation) => animation.finished));
+    });
+  }
+
   count(selector) {
     return this.run((selector) => document.querySelectorAll(selector).length, selector);
   }
