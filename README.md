@@ -10,7 +10,7 @@ It's written in Stet, whose pages are experimental. It has been tried only in Ch
 
     stet run --watch       # serves it at http://127.0.0.1:8080, and needs Node 22.15 or later
     stet test              # runs the tests, some of them in Chromium
-    stet test --scripts    # also checks the socks' pixels, larger fonts and a slow phone
+    stet test --scripts    # also checks the socks' pixels, larger fonts, a slow phone and a pinch
     slow/every_font.sh     # checks the layout at every font from 16 to 24 pixels
     stet prove             # proves the claims
     stet release           # writes the site to site/dist
@@ -52,6 +52,7 @@ Each bar has a button that starts a practice of its feature, which is played lik
 - **While a heap is being searched, an arrow goes to a sock wherever the focus is.** It starts from the sock that has the focus, or else from the middle of the heap. If there's no sock ahead that isn't faded, it takes the nearest one, so at the heap's edge it stays put. In a pause, and once the pair is found, the arrows move nothing. An arrow with Alt, Ctrl or Command is left to the browser.
 - **In any window of at least 320 by 200, the heap has half of the width and half of the height, or more.** The clock and the buttons stay inside the window, and nothing covers the heap. A short window has no puppet, and its words scroll wherever they don't fit.
 - **A press that's made before a heap shows never buys a hint,** however long the wait. A double tap on Hint buys one, and one on See what you skip leaves the report open, at any speed.
+- **Each finger that lands on a sock, and leaves without being dragged, is one tap,** in the order in which they leave. Two that overlap on the same sock are one tap. A drag or a pinch is no tap, and a pinch zooms.
 - **More near twins are promised only within a wash.** A new wash goes back to 12 socks. It has two near twins for each feature that was skipped in the last heap in which the player matched two socks, rightly or not, and one for each of the others. So skipping toes in a fifth heap with 17 toe twins leads to a heap with 2.
 - **Near twins are counted in pairs, and not in socks.** Three socks can make three pairs, so more near twins needn't mean more socks that have one.
 - **Luck alone seldom makes a blind spot.** A player who falls for every kind of near twin equally often has one on at most one chart in ten. A wash's own headline says only what was skipped most, and leaves the verdict to the chart.
@@ -74,6 +75,7 @@ The proofs cover the game's rules, and not the page. So for every rule below, it
 | **False matches shape the next heap.** | A false match counts a skip for just the features that differ. The wash's next heap has more near twins in each feature that was skipped or is being practiced, and just as many in any other. If there's no such feature, it has more in all four. | How the new near twins are shared out. That the last heap's skips reach the next wash. That the puppet's promise about the next heap is kept. |
 | **Hints are honest.** | There are two, which rule out just the socks with another pattern, and then those with another cuff. So they never rule out the pair. A hint changes no sock and no skip, and puts the held sock down only if it rules it out. | What the puppet says and shows, and which socks fade. |
 | **A hint has to be asked for.** | | All of it. test/slow_phone.mjs holds up the page, and presses during the wait. |
+| **Each tap counts once.** | When a finger that's being followed leaves, it taps the sock that it landed on. The other fingers on that sock are then dropped, and those on other socks aren't. | Which fingers are followed: that each one that lands on a sock is, until a drag or a pinch. That the browser's own click doesn't count again, and that a pinch zooms. |
 | **The arrows always reach a sock.** | Until the pair is found, every arrow picks a sock that no hint has ruled out. After that it picks none. | Which sock that is, and that the arrows can reach every one. That they work wherever the focus is, and do nothing in a pause. |
 | **The heap has room in any window.** | | All of it, and that the chart and the table fit. |
 | **A wash keeps its score.** | Its heaps have 12, 15, 18, 21 and 24 socks, and each has to be solved before the next. A tap, a hint or passing time moves no sock, and changes no earlier heap. A heap's clock stops when its pair is found. The wash's skips and false matches are the sums of its heaps'. | Every time that's shown, including pauses, penalties and the best time. The all-time skips. |
@@ -98,7 +100,8 @@ The proofs cover the game's rules, and not the page. So for every rule below, it
 - The best time, the skips, the chart and the sound setting are kept in the browser. A saved history that can't be read, or has an impossible number, is set aside and starts afresh.
 - On the chart, a wash's time is how long it took. The feature with the most slips per chance fills its bar, the others are to its scale, and only a blind spot's is red. The first screen opens the chart in a dialog.
 - During a practice, its name takes the place of the load's. Its report has the chart and the all-time line too, which it hasn't changed.
-- A key that's held down acts once, unless it's an arrow, and a double click on a sock is one tap. A quick click on another sock is a tap of its own, even if the browser takes the two for a double click.
+- A key that's held down acts once, unless it's an arrow, and a mouse's double click on a sock is one tap. A quick click on another sock is a tap of its own, even if the browser takes the two for a double click.
+- A finger is dragged once it has gone 15 pixels, and then no other that's down is a tap either. How long it stays doesn't matter, and two taps in a row on one sock pick it up and put it down, however quick. Fingers that overlap on a sock, or on it and its lifted copy, tap as the first of them leaves.
 - Hint ignores a press that begins within half a second after a new heap, a hint or the end of a pause has shown. So do the buttons that leave the report, after it has shown.
 - A heap is laid out for the window that it's dealt in. If the window changes shape, the socks shrink to fit and don't move.
 
@@ -107,7 +110,7 @@ The proofs cover the game's rules, and not the page. So for every rule below, it
 It's all in site/src, apart from the scripts in test and slow.
 
 - **The rules** have no vars or views. Start with `sock`, `heap`, `recipe`, `hunt` and `wash`, then `score`, `blind_spots` and `chart` for the eye chart, and `footprint` and `pile` for how socks lie. `knitting` and `tossing` are the searches.
-- **The state** is in `game`, and `presses` knows when a press was made.
+- **The state** is in `game`, while `presses` knows when a press was made, and `touch` which `fingers` are on socks.
 - **The views** begin at `app`, which draws one of three screens. A sock is designed straight, in `outlines` and `patterns`, and a `pose` bends it.
 
 The page uses Stet's look, icons, dialog, toasts, shortcuts and data table. It leaves out extra/zoomable, whose double click and drag would fight with quick taps, and widgets/list_keys, which moves along a list where a heap needs four directions. The table of heaps has two lines to a heap on a phone, in place of the data table's cards, which were too long. The chart's bars and washes are plain lists, since each reads as a phrase and needs no columns.

@@ -5,8 +5,10 @@ import ./loads { Load }
 import ./outlines
 import ./pile { Pile }
 import ./pose { Pose, Spot, toe_start }
+import ./presses
 import ./puppet { Eye }
 import ./sock_view { Drawing, Ring, path_of }
+import ./touch
 
 const margin = 8
 
@@ -30,6 +32,10 @@ pub view HeapOfSocks(hunt: Hunt, pile: Pile, load: Load) {
     aria-label="The heap"
     tabindex="-1"
     autofocus
+    // A finger's mousedown comes after its tap, and would take the focus back from Next heap.
+    on.mousedown={if hunt.is_solved and presses.is_spent(event) { event.prevent_default() }}
+    // A desktop's touch screen opens a menu for two fingers, or for one that stays.
+    on.contextmenu={if event.touch { event.prevent_default() }}
   >
     // The glow goes under the whole heap, so that it can't hide anything.
     for at, layer in pile.layers key at {
@@ -50,7 +56,8 @@ pub view HeapOfSocks(hunt: Hunt, pile: Pile, load: Load) {
         aria-pressed={hunt.held == at}
         aria-disabled={is_out or hunt.is_solved}
         style.animation-delay="{at * 8}ms"
-        on.click={click(at, event.click_count)}
+        on.pointerdown={touch.land(event, at)}
+        on.click={if not presses.is_spent(event) { click(at, event.click_count) }}
         on.keydown.enter.prevent={if not event.repeat { game.tap(at) }}
         on.keydown.space.prevent={if not event.repeat { game.tap(at) }}
       >

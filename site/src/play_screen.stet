@@ -13,11 +13,24 @@ import ./recipe { heaps_per_wash }
 import ./sock { Feature }
 import ./sound
 import ./speech { speech }
+import ./touch
 import ./wash { Wash }
 import ./words
 
 pub view PlayScreen(wash: Wash) {
-  <div class="play">
+  // A finger doesn't tap a sock that has gone from under it.
+  task forget_fingers {
+    restart on game.stage, wash.earlier.size
+
+    touch.forget()
+  }
+
+  <div
+    class="play"
+    on.pointermove={touch.move(event)}
+    on.pointerup={touch.leave(event)}
+    on.pointercancel={touch.cancel(event)}
+  >
     <header>
       <hgroup>
         if wash.practicing is some(feature) {
@@ -83,7 +96,7 @@ view Narrator(wash: Wash) {
     <p id="words" role="status"><strong>{@said.cry}</strong> " " <span>{@said.detail}</span></p>
     if @lifted is some(at) {
       // The keyboard has Escape for this.
-      <div class="hand" role="presentation" on.click={game.put_down()}>
+      <div class="hand" role="presentation" on.pointerdown={touch.land(event, at)} on.click={game.put_down()}>
         <LiftedSock
           sock={wash.hunt.heap.socks[at]}
           pose={wash.pile.layers[at].pose}

@@ -3,17 +3,25 @@
 //
 // A busy page may hear of a press seconds after it was made, so only the press's own time counts.
 
-// Times are in milliseconds, on the clock that events and frames share.
-pub type Press { made_at: F64 }
+// Times are in milliseconds, on the clock that events and frames share. A spent press has none.
+pub type Press { made_at: F64? }
 
 const double_tap_ms = 500.0
 
-var pointer_down_at = 0.0
+var pointer_down_at: F64? = 0.0
 
 // This is none until the latest change of buttons has shown.
 var shown_at: F64? = 0.0
 
 pub fn note_pointer_down(event: PointerEvent) { @pointer_down_at = event.time_stamp }
+
+// Call this as a pointer goes down, if it's dealt with there and any click that follows mustn't be.
+pub fn spend(event: PointerEvent) {
+  @pointer_down_at = none
+  event.stop_propagation()
+}
+
+pub fn is_spent(click: PointerEvent) -> Bool { of_click(click).made_at is none }
 
 // A click is timed as it's let go, which may be much later. A key's or a screen reader's has no
 // count, and no pointer went down for it.
@@ -35,6 +43,6 @@ pub action settle() {
 }
 
 pub fn is_too_soon(press: Press) -> Bool {
-  shown = @shown_at else return true
-  press.made_at < shown + double_tap_ms
+  (some(made), some(shown)) = (press.made_at, @shown_at) else return true
+  made < shown + double_tap_ms
 }

@@ -76,12 +76,12 @@ fn random_gesture(socks: [Int], edit rng: Rng) -> List<Stay> {
 
 // The README's rule: each is a tap as it leaves, but two that overlap on one sock are one.
 fn taps_of(stays: [Stay]) -> List<Int> {
-  stays
-    .filter(stay => {
-      not stays.any(other => other.sock == stay.sock and stay.lands < other.leaves < stay.leaves)
-    })
-    .sorted_by(stay => stay.leaves)
-    .map(stay => stay.sock)
+  var taps = List<Stay>()
+  for stay in stays.sorted_by(one => one.leaves) {
+    if not taps.any(tap => tap.sock == stay.sock and stay.lands < tap.leaves) { taps.push(stay) }
+  }
+
+  taps.map(tap => tap.sock)
 }
 
 test "however fingers overlap, each is one tap, in the order in which they leave" {
@@ -170,5 +170,15 @@ test "a finger that's on a sock when the game is paused doesn't spoil a later ta
   tab.click("Keep looking")
   expect lifted(tab) is none
   tab.tap(css("#sock-5 .toe"))
+  expect lifted(tab) == 5
+}
+
+test "a thumb that rests on a sock is a tap when it leaves, however long it stays" {
+  set_time_limit(120s)
+  tab = start_on_phone()
+  land(tab, 1, 5)
+  wait(3s)
+  expect lifted(tab) is none
+  tab.finger_up()
   expect lifted(tab) == 5
 }
