@@ -1,4 +1,4 @@
-import test_tabs { css, open_blank_tab, open_tab }
+import test_tabs { BrowserTab, css, open_blank_tab, open_tab }
 import ./history { saved_chart }
 import ./player { yarns }
 
@@ -46,4 +46,22 @@ test "in a wide window, the bubble stays just above the puppet, however tall the
   (bubble, puppet) = (tab.bounding_box(css(".bubble")), tab.bounding_box(css(".puppet")))
   expect 0.0 < puppet.y - (bubble.y + bubble.height) <= 50.0
   expect bubble.y + bubble.height <= F64(height)
+}
+
+fn is_at_top(tab: BrowserTab, height: Int) -> Bool {
+  title = tab.bounding_box(css("h1"))
+  tab.bounding_box(css(".welcome")).y == 0.0
+    and title.y >= 0.0
+    and title.y + title.height <= F64(height)
+}
+
+test "on a small phone, the game opens at its title, and Enter starts the wash" with test_tabs {
+  set_time_limit(60s)
+  (width, height) = each((375, 553), (320, 568))
+  tab = open_blank_tab()
+  tab.resize(width, height)
+  tab.visit("/")
+  expect is_at_top(tab, height)
+  tab.press("enter")
+  expect tab.is_visible("Heap 1 of 5 · 12 socks")
 }
