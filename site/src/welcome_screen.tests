@@ -1,6 +1,6 @@
 import test_tabs { BrowserTab, css, open_blank_tab, open_tab }
 import ./history { saved_chart }
-import ./player { yarns }
+import ./player { start_practice, yarns }
 
 test "the first screen's examples are what their captions say" with test_tabs {
   tab = open_tab("/")
@@ -64,4 +64,29 @@ test "on a small phone, the game opens at its title, and Enter starts the wash" 
   expect is_at_top(tab, height)
   tab.press("enter")
   expect tab.is_visible("Heap 1 of 5 · 12 socks")
+}
+
+test "in any window, the first screen is at its top with its button in sight, however it's reached"
+    with test_tabs {
+  set_time_limit(5m)
+  tab = start_practice("toe")
+  for width in [320, 427, 545, 844] {
+    for height in [200, 320, 400, 481, 700] {
+      tab.resize(width, height)
+      tab.click("Pause")
+      tab.click("Stop practicing")
+      for is_reloaded in [false, true] {
+        if is_reloaded { tab.reload() }
+        button = tab.bounding_box("Start the wash")
+        expect is_at_top(tab, height) and tab.is_focused("Start the wash")
+        expect button.y + button.height <= F64(height)
+
+        // The browser would bring this scroll back after a reload.
+        tab.focus("Your eye chart")
+      }
+
+      tab.click("Your eye chart")
+      tab.click("Practice toes")
+    }
+  }
 }
