@@ -57,6 +57,7 @@ Each bar has a button that starts a practice of its feature, which is played lik
 - **Near twins are counted in pairs, and not in socks.** Three socks can make three pairs, so more near twins needn't mean more socks that have one.
 - **Luck alone seldom makes a blind spot.** A player who falls for every kind of near twin equally often has one on at most one chart in ten. A wash's own headline says only what was skipped most, and leaves the verdict to the chart.
 - **The chart and the table of heaps are compact,** and don't scroll sideways from 320 pixels wide up.
+- **The first screen opens at its top,** also after Stop practicing, and Enter starts the wash at once.
 - **The first screen's bubble stays with the puppet,** and a practice's headline keeps each number on the same line as its noun.
 - **A reload or Start over ends the wash,** and neither asks first.
 - **The notice that storage is full stays until it's dismissed,** and may cover part of a small window until then.
@@ -77,7 +78,7 @@ The proofs cover the game's rules, and not the page. So for every rule below, it
 | **A hint has to be asked for.** | | All of it. test/slow_phone.mjs holds up the page, and presses during the wait. |
 | **Each tap counts once.** | When a finger that's being followed leaves, it taps the sock that it landed on. The other fingers on that sock are then dropped, and those on other socks aren't. | Which fingers are followed: that each one that lands on a sock is, until a drag or a pinch. That the browser's own click doesn't count again, and that a pinch zooms. |
 | **The arrows always reach a sock.** | Until the pair is found, every arrow picks a sock that no hint has ruled out. After that it picks none. | Which sock that is, and that the arrows can reach every one. That they work wherever the focus is, and do nothing in a pause. |
-| **The heap has room in any window.** | | All of it, and that the chart and the table fit. |
+| **The heap has room in any window.** | | All of it, that the chart and the table fit, and that the first screen opens at its top. |
 | **A wash keeps its score.** | Its heaps have 12, 15, 18, 21 and 24 socks, and each has to be solved before the next. A tap, a hint or passing time moves no sock, and changes no earlier heap. A heap's clock stops when its pair is found. The wash's skips and false matches are the sums of its heaps'. | Every time that's shown, including pauses, penalties and the best time. The all-time skips. |
 | **The report names the right features.** | The features that it picks are those with the most skips, and its bars are in order. | The wording, and the bars' lengths. |
 | **Slips and chances are counted fairly.** | A heap's chances are its near twins, and its slips are those of them that were falsely matched, once each. A heap with a hint has neither. No feature ever has more slips than chances, in a heap, a wash or the chart. | That a saved chart with more slips than chances is set aside. |
@@ -86,7 +87,7 @@ The proofs cover the game's rules, and not the page. So for every rule below, it
 
 ### Where the proofs and the tests stop
 
-- **No proof covers the views, or the page's state in `game`.** `model.tests` plays the page at random beside a plain model of taps, lifts, hints, pauses and the clock.
+- **No proof covers the views, or the page's state in `game`, `presses` and `touch`.** `model.tests` plays the page at random beside a plain model of taps, lifts, hints, pauses and the clock.
 - **It isn't proved that a heap can always be dealt.** A random search proposes each heap and each sock's place, and the rules are checked on every deal. What's proved is that nothing gets past those checks. A test deals every recipe that a player can reach, apart from those that only swap the features around. Another shows that even the hardest are found so often that giving up, which would stop the deal with an error, is out of the question.
 - **Layout is tested in a spread of windows,** from 320 by 200 up. At the usual font that's 168 sizes, and 14 widths for the chart and the table. test/large_fonts.mjs tries 41 sizes and 11 widths at 20 and 24 pixels, and slow/every_font.sh tries 201 sizes at every whole font from 16 to 24.
 - **That having a near twin is no clue is measured,** over 200 deals of each of those recipes. The pair is dealt to have one as often as any other sock. The exception is a fifth heap with 17 or 18 near twins of one kind, where it can be some 10 percentage points ahead. How many near twins a sock has, and of which kinds, isn't evened out.
@@ -99,6 +100,7 @@ The proofs cover the game's rules, and not the page. So for every rule below, it
 - Each heap has four more near twins than the last. They're shared among the features that were skipped, or among all four if none was.
 - The best time, the skips, the chart and the sound setting are kept in the browser. A saved history that can't be read, or has an impossible number, is set aside and starts afresh.
 - On the chart, a wash's time is how long it took. The feature with the most slips per chance fills its bar, the others are to its scale, and only a blind spot's is red. The first screen opens the chart in a dialog.
+- Where the first screen is taller than the window, Start the wash floats at the window's foot, over its panel, until it's scrolled to. In a narrow window that's no more than 400 pixels high, the panel comes before the puppet. With a larger font on a phone, the panel may begin out of sight.
 - During a practice, its name takes the place of the load's. Its report has the chart and the all-time line too, which it hasn't changed.
 - A key that's held down acts once, unless it's an arrow, and a mouse's double click on a sock is one tap. A quick click on another sock is a tap of its own, even if the browser takes the two for a double click.
 - A finger is dragged once it has gone 15 pixels, and then no other that's down is a tap either. How long it stays doesn't matter, and two taps in a row on one sock pick it up and put it down, however quick. Fingers that overlap on a sock, or on it and its lifted copy, tap as the first of them leaves.

@@ -90,7 +90,8 @@ const history = { washes: 10, best_ms: 640_000, chart: { washes: Array(10).fill(
 
 await withChromium(async (open) => {
   const faults = [];
-  const tab = await open({ history });
+  const tab = await open({ history, font: 24, width: 320, height: 568 });
+  if (await tab.run(() => scrollY)) faults.push("the first screen doesn't open at its top");
   await tab.send("Emulation.setEmulatedMedia", {
     features: [{ name: "prefers-reduced-motion", value: "reduce" }],
   });

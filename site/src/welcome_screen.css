@@ -42,9 +42,10 @@ h1 span {
 
 .panel {
   grid-area: panel;
-  display: grid;
-  align-content: center;
-  justify-items: center;
+  display: flex;
+  flex-direction: column;
+  justify-content: center;
+  align-items: center;
   gap: 1.25rem;
   text-align: center;
 }
@@ -77,10 +78,18 @@ figcaption strong {
   font-size: 1.05rem;
 }
 
+/* The way in stays in sight, though the foot of the panel may not be. */
 button.primary {
+  position: sticky;
+  bottom: 0.5rem;
   min-height: calc(3.5 * var(--narrow-rem));
   padding-inline: calc(2.2 * var(--narrow-rem));
   font-size: calc(1.25 * var(--narrow-rem));
+}
+
+/* A margin of paper parts it from the words that it floats over. */
+button.primary:not(:active) {
+  box-shadow: 0 3px 0 var(--ink), 0 0 0 0.6rem var(--paper);
 }
 
 @media (orientation: portrait), (max-width: 34rem) {
@@ -132,5 +141,12 @@ button.primary {
 
   .portrait {
     height: 12rem;
+  }
+}
+
+/* Below both the title and the puppet, none of the panel would be in sight. */
+@media (max-height: 400px) and (orientation: portrait), (max-height: 400px) and (max-width: 34rem) {
+  .welcome {
+    grid-template-areas: "title" "panel" "host";
   }
 }

@@ -1,4 +1,5 @@
 // The first screen, which teaches the game by two examples.
+import browser
 import ./chart_dialog { ChartDialog }
 import ./footprint { Footprint }
 import ./game
@@ -15,6 +16,12 @@ const example = Sock { cuff: 1, heel: 2, toe: 0, pattern: 1 }
 
 pub view WelcomeScreen() {
   var is_chart_open = false
+
+  // The browser would scroll to the button that has the focus, or to where it was before a reload.
+  task open_at_top {
+    Window.scroll("html", 0, 0)
+    window.history.scroll_restoration = :manual
+  }
 
   <div class="welcome">
     <h1>"The Only " <span>"Matching Socks"</span></h1>
