@@ -27,7 +27,9 @@ pub fn Fingers.cancel(edit self, id: Int) { @down.retain(finger => finger.id != 
 // Returns the sock that this finger has tapped, if it has.
 pub fn Fingers.leave(edit self, id: Int) -> Int? {
   claim (result is none) == every finger in old @down { finger.id != id }
-  claim if result is some(sock) { any finger in old @down { finger.id == id and finger.sock == sock } }
+  claim if result is some(sock) {
+    any finger in old @down { finger.id == id and finger.sock == sock }
+  }
 
   // Fingers that overlap on one sock are one tap, and those on other socks still have theirs.
   claim identical(@down, (old @down).filter(finger => result != finger.sock))

@@ -96,7 +96,12 @@ view Narrator(wash: Wash) {
     <p id="words" role="status"><strong>{@said.cry}</strong> " " <span>{@said.detail}</span></p>
     if @lifted is some(at) {
       // The keyboard has Escape for this.
-      <div class="hand" role="presentation" on.pointerdown={touch.land(event, at)} on.click={game.put_down()}>
+      <div
+        class="hand"
+        role="presentation"
+        on.pointerdown={touch.land(event, at)}
+        on.click={game.put_down()}
+      >
         <LiftedSock
           sock={wash.hunt.heap.socks[at]}
           pose={wash.pile.layers[at].pose}
