@@ -5,10 +5,26 @@ import assert from "node:assert/strict";
 import { setTimeout as sleep } from "node:timers/promises";
 import { withChromium } from "./support/chromium.mjs";
 
-// Lands a finger on each of two socks' toes, and moves each this far away from the other.
-async function spread(tab, socks, distance) {
-  const [a, b] = await Promise.all(socks.map((sock) => tab.middleOf(`${sock} .toe`)));
-  const apart = Math.hypot(a.x - b.x, a.y - b.y);
+const gapBetween = (a, b) => Math.hypot(a.x - b.x, a.y - b.y);
+
+// Chromium begins to zoom only once two fingers are well apart, so this deals until the toes are.
+async function dealToeTwins(open) {
+  for (let deals = 0; deals < 20; deals++) {
+    const tab = await open({ touch: true });
+    await tab.click("button.primary");
+    await tab.waitFor(".heap");
+    await tab.waitForStillness();
+    const socks = await tab.pairDifferingIn("toe");
+    const toes = await Promise.all(socks.map((sock) => tab.middleOf(`${sock} .toe`)));
+    if (gapBetween(...toes) > 80) return { tab, toes };
+  }
+
+  throw new Error("no heap had them");
+}
+
+// Lands a finger on each of two points, and moves each this far away from the other.
+async function spread(tab, [a, b], distance) {
+  const apart = gapBetween(a, b);
   const moved = (from, other, id, by) => ({
     id,
     x: from.x + ((from.x - other.x) * by) / apart,
@@ -26,11 +42,9 @@ async function spread(tab, socks, distance) {
 
 await withChromium(async (open) => {
   for (const [distance, isPinch] of [[60, true], [3, false]]) {
-    const tab = await open({ touch: true });
-    await tab.click("button.primary");
-    await tab.waitFor(".heap");
-    await tab.waitForStillness();
-    await spread(tab, await tab.pairDifferingIn("toe"), distance);
+    const { tab, toes } = await dealToeTwins(open);
+    await spread(tab, toes, distance);
+    if (!isPinch) await tab.waitFor(".mistaken");
     assert.equal(await tab.run(() => visualViewport.scale > 1), isPinch);
     assert.equal(await tab.count(".mistaken"), isPinch ? 0 : 2);
     assert.equal(await tab.count(".lifted"), 0);

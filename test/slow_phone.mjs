@@ -80,7 +80,7 @@ await withChromium(async (open) => {
     if (await tab.count(".faded")) faults.push(`a tap ${delay} ms after Next heap`);
     await rest(tab, 900);
     await tab.tap(hint);
-    await rest(tab, 100);
+    await tab.waitFor(".faded");
     if ((await tab.count(".faded")) !== 10) faults.push("Hint didn't give one hint");
   }
 
@@ -95,9 +95,9 @@ await withChromium(async (open) => {
       await startOver();
       await reach();
       await pressDuringWait(tab, button, press, hint, 800, 700);
-      const hasSecondHint = await tab.count(".step:disabled");
       assert.equal(await tab.count(".heap"), 1);
-      if (hasSecondHint || (await tab.count(".faded")) !== faded) faults.push(`${way} after ${name}`);
+      const isWrong = (await tab.count(".step:disabled")) || (await tab.count(".faded")) !== faded;
+      if (isWrong) faults.push(`${way} after ${name}`);
     }
   }
 

@@ -2,7 +2,8 @@
 // default font, a slow processor, and a zoom that lasts.
 import { spawn } from "node:child_process";
 import { once } from "node:events";
-import { mkdtempSync, readFileSync, rmSync } from "node:fs";
+import { mkdtempSync, readFileSync } from "node:fs";
+import { rm } from "node:fs/promises";
 import { createServer } from "node:http";
 import { tmpdir } from "node:os";
 import { extname, join } from "node:path";
@@ -15,7 +16,7 @@ async function serveSite() {
     const name = request.url === "/" ? "/index.html" : request.url;
     try {
       const body = readFileSync(join(process.env.SITE, name));
-      response.writeHead(200, { "content-type": types[extname(name)] ?? "image/svg+xml" }).end(body);
+      response.setHeader("content-type", types[extname(name)] ?? "image/svg+xml").end(body);
     } catch {
       response.writeHead(404).end();
     }
@@ -149,6 +150,7 @@ export async function withChromium(use) {
   // Chromium has no sandbox for root, and has to be told so.
   if (process.getuid() === 0) flags.push("--no-sandbox");
   const browser = spawn(process.env.CHROME ?? process.env.CHROME_PATH ?? "chromium", flags, {
+    detached: true,
     stdio: ["ignore", "ignore", "ignore", "pipe", "pipe"],
   });
 
@@ -180,10 +182,11 @@ export async function withChromium(use) {
   try {
     await use(open);
   } finally {
-    // Asked politely, Chromium sometimes never ends.
-    browser.kill("SIGKILL");
+    // Asked politely, Chromium sometimes never ends. Its helpers, which are in its process group,
+    // would go on writing to the profile.
+    process.kill(-browser.pid, "SIGKILL");
     await closed;
     server.close();
-    rmSync(profile, { recursive: true, force: true, maxRetries: 5 });
+    await rm(profile, { recursive: true, force: true, maxRetries: 5 });
   }
 }
