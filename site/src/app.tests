@@ -1,4 +1,4 @@
-import test_tabs { BrowserTab, css, open_blank_tab, wait }
+import test_tabs { BrowserTab, css, wait }
 import ./player {
   ask_for_hint, clock, fall_for, find_pair, near_twin_counts, pairs_differing_in, read_heap, sock,
   solve, start_wash, tap,
@@ -101,11 +101,7 @@ test "a double click on the last button doesn't throw the report away" {
 }
 
 test "a double click on Keep looking buys no hint, where Hint is under it" {
-  tab = open_blank_tab()
-  tab.add_touch_screen()
-  tab.resize(320, 200)
-  tab.visit("/")
-  tab.click("Start the wash")
+  tab = start_wash(window: (320, 200), has_touch_screen: true)
   wait(1s)
   hint = tab.bounding_box("Hint (+10 s)")
   tab.click("Pause")

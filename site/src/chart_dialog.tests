@@ -1,13 +1,13 @@
-import test_tabs { css, open_tab, wait }
+import test_tabs { css, wait }
 import ./chart_view { flawless_chart }
-import ./history { saved_chart }
-import ./player { charted_washes, finish_wash, near_twin_counts, read_chart, start_wash }
+import ./player { charted_washes, finish_wash, near_twin_counts, open_game, read_chart, start_wash }
 import ./report_screen { is_cramped }
+import ./samples { fullest_chart, history_before_the_chart, saved_chart }
 
 with test_tabs
 
 test "after a reload, the first screen opens the same chart, and closes it again" {
-  expect not open_tab("/").is_visible("Your eye chart")
+  expect not open_game().is_visible("Your eye chart")
   tab = start_wash()
   finish_wash(tab, 2s)
   tab.reload()
@@ -20,16 +20,7 @@ test "after a reload, the first screen opens the same chart, and closes it again
 }
 
 test "a history from before the chart keeps all that it holds, and the chart starts empty" {
-  tab = open_tab("/")
-  tab.store(:local, "muted", "true")
-  tab.store(
-    :local,
-    "history",
-    `{"washes":3,"best_ms":40000,"skips":{"cuff":0,"heel":2,"toe":1,"pattern":0},`
-      + `"last_heap_skips":{"cuff":0,"heel":0,"toe":1,"pattern":0}}`,
-  )
-
-  tab.reload()
+  tab = open_game(history: history_before_the_chart)
   expect tab.is_visible("Your best time is 40.0 s.") and not tab.is_visible("Your eye chart")
   tab.click("Start the wash")
   expect near_twin_counts(tab) == [1, 1, 2, 1]
@@ -42,9 +33,7 @@ test "a history from before the chart keeps all that it holds, and the chart sta
 test "in any window, the fullest chart opens at its heading, and doesn't scroll sideways" {
   set_time_limit(120s)
   (width, height) = each((320, 200), (320, 568), (600, 400), (1280, 800))
-  tab = open_tab("/")
-  tab.resize(width, height)
-  tab.store(:local, "history", saved_chart(10, 640_000, 49, 50))
+  tab = open_game(window: (width, height), history: fullest_chart())
   tab.click("Your eye chart")
   wait(1s)
   expect not is_cramped(tab, ".features li > *, .washes li")
@@ -56,8 +45,7 @@ test "in any window, the fullest chart opens at its heading, and doesn't scroll 
 }
 
 test "the largest numbers that a saved chart may have can be shown" {
-  tab = open_tab("/")
-  tab.store(:local, "history", saved_chart(10, 1 << 53, 1_000, 1_000).replace(":9,", ":1000,"))
+  tab = open_game(history: saved_chart(10, 1 << 53, 1_000, 1_000, other_chances: 1_000))
   tab.click("Your eye chart")
   expect read_chart(tab)[..3] == [
     "Your eye checks toes last",
@@ -69,8 +57,7 @@ test "the largest numbers that a saved chart may have can be shown" {
 
 test "a saved chart keeps its figures, and is judged by them to the last chance" {
   (chances, verdict) = each((30, "Your eye checks toes last"), (31, "No blind spot yet"))
-  tab = open_tab("/")
-  tab.store(:local, "history", saved_chart(1, 40_000, 5, chances).replace(":9", ":10"))
+  tab = open_game(history: saved_chart(1, 40_000, 5, chances, other_chances: 10))
   tab.click("Your eye chart")
   expect read_chart(tab)[..3]
     == [verdict, "toes: 5 slips in {chances} chances", "cuffs: 0 slips in 10 chances"]

@@ -92,12 +92,9 @@ test "three heel slips are a blind spot unless luck explains them, and the copie
 }
 
 test "the heading and the copied result name every blind spot, whatever this wash skipped" {
-  tab = start_wash()
-  tab.store(
-    :local,
-    "history",
-    `{"chart": {"washes": [{"ms": 90000, "score": {"slips": {"heel": 10, "toe": 11}, `
-      + `"chances": {"cuff": 15, "heel": 15, "toe": 15, "pattern": 15}}}]}}`,
+  tab = start_wash(
+    history: `{"chart": {"washes": [{"ms": 90000, "score": {"slips": {"heel": 10, "toe": 11}, `
+      + `"chances": {"cuff": 15, "heel": 15, "toe": 15, "pattern": 15}}}]}}`
   )
 
   finish_wash(tab, 1s)

@@ -1,6 +1,6 @@
 // Until a hint or the find, the page has to treat the true pair like any other two socks.
 import test_tabs { BrowserTab, css, wait }
-import ./player { ask_for_hint, find_pair, read_heap, sock, solve, speech, start_wash, tap, yarns }
+import ./player { ask_for_hint, find_pair, read_heap, sock, solve, start_wash, tap, yarns }
 
 with test_tabs
 

@@ -1,5 +1,6 @@
-import test_tabs { css, open_tab }
-import ./player { fall_for, finish_wash, near_twin_counts, start_wash }
+import test_tabs { css }
+import ./player { fall_for, finish_wash, near_twin_counts, open_game, save_history, start_wash }
+import ./samples { history_before_the_chart, saved_chart }
 import ./score { score_of }
 
 test "the best time and the skips of earlier washes outlast a reload" with test_tabs {
@@ -33,9 +34,7 @@ test "a false match shapes the next heap, even if the page is left first" with t
 }
 
 test "the game can be played with a damaged history, or with nowhere to save" with test_tabs {
-  tab = open_tab("/")
-  tab.store(:local, "history", "\{\"washes\": -1}")
-  tab.store(:local, "muted", "true")
+  tab = open_game(history: `{"washes": -1}`)
   tab.set_storage_full(true)
   tab.click("Start the wash")
   finish_wash(tab, 1s, mistakes: [["heel"]])
@@ -60,16 +59,16 @@ test "two tabs that are played at once both add to the history" with test_tabs {
 
 test "a wash can be finished when a saved count has no room to grow" with test_tabs {
   tab = start_wash()
-  tab.store(:local, "history", `{"skips": {"toe": 9223372036854775807}}`)
+  save_history(tab, `{"skips": {"toe": 9223372036854775807}}`)
   finish_wash(tab, 1s, mistakes: [["toe"]])
   expect tab.texts(css("h1")) == ["You skipped toes most"]
 }
 
 test "a saved best time that's below zero isn't shown" with test_tabs {
-  tab = open_tab("/")
-  tab.store(:local, "history", `{"best_ms": 1500}`)
+  tab = open_game()
+  save_history(tab, `{"best_ms": 1500}`)
   expect tab.texts(css(".best")) == ["Your best time is 1.5 s."]
-  tab.store(:local, "history", `{"best_ms": -1500}`)
+  save_history(tab, `{"best_ms": -1500}`)
   tab.reload()
   expect tab.texts(css(".best")) == []
 }
@@ -79,7 +78,7 @@ test "whatever number has been saved, a wash can be finished and is recorded" wi
   shape = each(`{"washes": N}`, `{"best_ms": N}`, `{"skips": {"toe": N}}`, `{"skips": {"heel": N}}`)
   number = each(Int.min_value(), -1, 1 << 56, Int.max_value())
   tab = start_wash()
-  tab.store(:local, "history", shape.replace("N", "{number}"))
+  save_history(tab, shape.replace("N", "{number}"))
   finish_wash(tab, 1s, mistakes: [["toe"]])
   saved = json.decode<History>(tab.stored(:local, "history") else panic("nothing was saved"))
   expect saved.best_ms == 8_000 and saved.washes >= 1 and saved.skips.toe >= 1
@@ -98,27 +97,13 @@ test "the chart keeps the last ten washes, newest first, and reads back" {
 }
 
 test "a history from before the chart opens with all that it holds, and an empty chart" {
-  text = `{"washes":3,"best_ms":40000,"skips":{"cuff":0,"heel":2,"toe":1,"pattern":0},`
-    + `"last_heap_skips":{"cuff":0,"heel":0,"toe":1,"pattern":0}}`
-  expect read_history(text) == History {
+  expect read_history(history_before_the_chart) == History {
     washes: 3,
     best_ms: 40_000,
     skips: Tally { heel: 2, toe: 1 },
     last_heap_skips: Tally { toe: 1 },
     chart: Chart(),
   }
-}
-
-// A saved history whose chart has this many washes, all alike.
-pub fn saved_chart(washes: Size, ms: Int, toe_slips: Int, toe_chances: Int) -> Text {
-  wash = json.fill(
-    `{"ms": ?, "score": {"slips": {"toe": ?}, "chances": {"cuff": 9, "heel": 9, "toe": ?, "pattern": 9}}}`,
-    ms,
-    toe_slips,
-    toe_chances,
-  )
-
-  `{"chart": {"washes": [ALL]}}`.replace("ALL", List.filled(washes, wash).join(","))
 }
 
 test "a saved chart that no play could give counts as damaged" {

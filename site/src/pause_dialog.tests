@@ -1,4 +1,4 @@
-import test_tabs { css, open_blank_tab, wait }
+import test_tabs { css, wait }
 import ./player { clock, fall_for, read_heap, sock, solve, start_wash, tap }
 
 with test_tabs
@@ -51,11 +51,7 @@ test "a pause lists every key, in a window of any size" {
 }
 
 test "a phone is spared the list of keys" {
-  tab = open_blank_tab()
-  tab.add_touch_screen()
-  tab.resize(390, 720)
-  tab.visit("/")
-  tab.click("Start the wash")
+  tab = start_wash(window: (390, 720), has_touch_screen: true)
   tab.click("Pause")
   expect not tab.has_text(css("dialog"), "The arrow keys")
 }

@@ -1,11 +1,11 @@
 // Takes pictures of heaps, and says what color some of their pixels should be. A test can't read a
 // picture, so test/pixels.mjs calls this and does that part.
 import json { Json }
-import test_tabs { BrowserTab, css, open_blank_tab, wait }
+import test_tabs { BrowserTab, css, wait }
 import ./geometry { Point, whole }
 import ./heap_view { foot_of }
 import ./loads { Load, Yarn }
-import ./player { parts, read_heap, shapes_of, sock, solve }
+import ./player { open_game, parts, read_heap, shapes_of, sock, solve }
 import ./polygons { distance_to_outline, is_inside, middle }
 
 data Pixel { x: Int, y: Int, color: Text }
@@ -114,11 +114,9 @@ fn photograph(tab: BrowserTab, device: Device, load: Load) -> Photo {
 
 // Returns a list of Photos, as JSON. In each, the bottom sock is held and has the focus.
 pub fn photograph_heaps(device: Device) -> Text {
-  tab = open_blank_tab()
-  if device == :phone { tab.add_touch_screen() }
+  tab = open_game(has_touch_screen: device == :phone)
   tab.set_dark_mode(device == :phone)
   tab.resize(device.width, device.height, pixel_ratio: device.pixel_ratio)
-  tab.visit("/")
   tab.click("Start the wash")
   var photos = List<Photo>()
   for load in Load.all[..device.heaps] {

@@ -1,5 +1,7 @@
-import test_tabs { BoundingBox, BrowserTab, css, open_blank_tab, wait }
-import ./player { ask_for_hint, fall_for, find_pair, parts, solve, start_practice, start_wash, tap }
+import test_tabs { BoundingBox, BrowserTab, css, wait }
+import ./player {
+  ask_for_hint, fall_for, find_pair, open_game, parts, solve, start_practice, start_wash, tap,
+}
 
 with test_tabs
 
@@ -17,10 +19,7 @@ fn window_of(width: Int, height: Int) -> BoundingBox {
 test "a finger can play, everything fits the window, and the heap stays put" {
   set_time_limit(120s)
   (width, height) = each((320, 568), (390, 720), (740, 340), (1100, 680))
-  tab = open_blank_tab()
-  tab.add_touch_screen()
-  tab.resize(width, height)
-  tab.visit("/")
+  tab = open_game(window: (width, height), has_touch_screen: true)
   expect not tab.overflows_horizontally(css("html"))
   tab.click("Start the wash")
   heap = tab.bounding_box(css(".heap"))

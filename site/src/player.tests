@@ -1,25 +1,43 @@
 // A player for the page tests, who knows only what the page shows.
-import test_tabs { BrowserTab, css, open_tab, wait }
+import test_tabs { BrowserTab, css, open_blank_tab, wait }
 import ./geometry { Point }
-import ./history { saved_chart }
 import ./loads { Yarn }
-import ./samples { one_of_each }
+import ./samples { one_of_each, saved_chart }
 
 pub const parts: List<Text> = ["cuff", "heel", "toe", "pattern"]
 
-// The sound is off, since the simulated browser has none.
-pub fn start_wash() -> BrowserTab {
-  tab = open_tab("/")
+// Opens the first screen, in a window that's 1280 by 800 unless `window` gives its width and
+// height. The sound is off, since the simulated browser has none.
+pub fn open_game(
+  window: (Int, Int)? = none,
+  has_touch_screen: Bool = false,
+  history: Text? = none,
+) -> BrowserTab {
+  tab = open_blank_tab()
+  if has_touch_screen { tab.add_touch_screen() }
+  if window is some((width, height)) { tab.resize(width, height) }
+  if history is some(text) { save_history(tab, text) }
   tab.store(:local, "muted", "true")
+  tab.visit("/")
+  tab
+}
+
+// A page that's open hears of this as it would of another tab's wash.
+pub fn save_history(tab: BrowserTab, text: Str) { tab.store(:local, "history", text) }
+
+pub fn start_wash(
+  window: (Int, Int)? = none,
+  has_touch_screen: Bool = false,
+  history: Text? = none,
+) -> BrowserTab {
+  tab = open_game(window: window, has_touch_screen: has_touch_screen, history: history)
   tab.click("Start the wash")
   tab
 }
 
 // Starts from the first screen, with one wash on the chart. `part` is a word such as "heel".
 pub fn start_practice(part: Str) -> BrowserTab {
-  tab = open_tab("/")
-  tab.store(:local, "muted", "true")
-  tab.store(:local, "history", saved_chart(1, 40_000, 1, 9))
+  tab = open_game(history: saved_chart(1, 40_000, 1, 9))
   tab.click("Your eye chart")
   tab.click("Practice {part}s")
   tab

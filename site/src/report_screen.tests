@@ -1,9 +1,9 @@
 import test_tabs { BrowserTab, css }
-import ./history { saved_chart }
 import ./player {
   clock, find_pair, finish_wash, near_twin_counts, pairs_differing_in, parts, read_heap, solve,
   start_wash, tap,
 }
+import ./samples { fullest_chart }
 
 with test_tabs
 
@@ -128,8 +128,7 @@ test "the heading, the copied result and the count of all washes tell of the sam
   set_time_limit(60s)
   choice = each(0..16)
   skipped = [0, 1, 2, 3].filter(i => (choice >> i) % 2 == 1).map(i => parts[i])
-  tab = start_wash()
-  tab.store(:local, "history", `{"washes": 1}`)
+  tab = start_wash(history: `{"washes": 1}`)
   finish_wash(tab, 1s, mistakes: [skipped])
   tab.click("Copy result")
   expected: List<Text> = match skipped.size {
@@ -154,8 +153,7 @@ pub fn is_cramped(tab: BrowserTab, boxes_of: Str) -> Bool {
 
 test "from 320 pixels up, the fullest chart and table are compact, and don't scroll sideways" {
   set_time_limit(120s)
-  tab = start_wash()
-  tab.store(:local, "history", saved_chart(10, 640_000, 49, 50))
+  tab = start_wash(history: fullest_chart())
   finish_wash(tab, 61s, mistakes: List.filled(5, ["cuff heel toe pattern"]))
   var faults = List<Text>()
   for width in [320, 360, 390, 480, 544, 580, 600, 640, 704, 705, 768, 769, 865, 1280] {

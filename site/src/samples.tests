@@ -1,5 +1,7 @@
-// Socks for the tests of the rules.
+// Socks and saved histories for the tests.
+import json
 import ./sock { Sock, Style }
+import ./tally { Tally }
 
 // "0120" is a sock with the first cuff, the second heel, the third toe and the first pattern.
 pub fn socks_of(codes: Str) -> List<Sock> {
@@ -19,3 +21,27 @@ pub fn one_of_each<T: Equal + Copy>(socks: [T]) -> List<T> {
 
   kinds
 }
+
+// A saved history whose chart has this many washes, all alike. Only toes have slips, and each of
+// the other features has `other_chances`.
+pub fn saved_chart(
+  washes: Size,
+  ms: Int,
+  toe_slips: Int,
+  toe_chances: Int,
+  other_chances: Int = 9,
+  best_ms: Int? = none,
+) -> Text {
+  chances = Tally.by(feature => if feature == :toe { toe_chances } else { other_chances })
+  wash =
+    json.fill_raw(`{"ms": ?, "score": {"slips": {"toe": ?}, "chances": ?}}`, ms, toe_slips, chances)
+
+  json.fill(`{"best_ms": ?, "chart": {"washes": ?}}`, best_ms, List.filled(washes, wash))
+}
+
+// The most washes that a chart has, with the longest numbers that play gives.
+pub fn fullest_chart() -> Text { saved_chart(10, 640_000, 49, 50) }
+
+pub const history_before_the_chart: Text =
+  `{"washes":3,"best_ms":40000,"skips":{"cuff":0,"heel":2,"toe":1,"pattern":0},`
+    + `"last_heap_skips":{"cuff":0,"heel":0,"toe":1,"pattern":0}}`

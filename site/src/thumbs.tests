@@ -1,20 +1,15 @@
 // Plays with real fingers, in a real browser.
 import random { Rng }
-import test_tabs { BrowserTab, css, open_blank_tab, wait }
+import test_tabs { BrowserTab, css, wait }
 import ./geometry { Point }
-import ./player { clock, find_pair, lifted, parts, shapes_of }
+import ./player { clock, find_pair, lifted, parts, shapes_of, start_wash }
 import ./polygons { middle }
 import ./words
 
 with test_tabs
 
 fn start_on_phone() -> BrowserTab {
-  tab = open_blank_tab()
-  tab.add_touch_screen()
-  tab.resize(390, 844)
-  tab.store(:local, "muted", "true")
-  tab.visit("/")
-  tab.click("Start the wash")
+  tab = start_wash(window: (390, 844), has_touch_screen: true)
   wait(1s)
   tab
 }

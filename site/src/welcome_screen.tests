@@ -1,9 +1,9 @@
-import test_tabs { BrowserTab, css, open_blank_tab, open_tab }
-import ./history { saved_chart }
-import ./player { start_practice, yarns }
+import test_tabs { BrowserTab, css }
+import ./player { open_game, start_practice, yarns }
+import ./samples { saved_chart }
 
 test "the first screen's examples are what their captions say" with test_tabs {
-  tab = open_tab("/")
+  tab = open_game()
   expect tab.texts(css("figcaption strong")) == ["A true pair", "Near twins"]
   shown = [(1, 1), (1, 2), (2, 1), (2, 2)].map(((figure, place)) => {
     yarns(tab, "figure:nth-child({figure}) .drawing:nth-of-type({place})").join(" ")
@@ -18,10 +18,7 @@ test "the way in is wholly inside any window, however small" with test_tabs {
   history = each("\{}", saved_chart(10, 40_000, 1, 9))
   for width in [320, 427, 544, 545] {
     for height in [200, 267, 400, 481] {
-      tab = open_blank_tab()
-      tab.resize(width, height)
-      tab.store(:local, "history", history)
-      tab.visit("/")
+      tab = open_game(window: (width, height), history: history)
       button = tab.bounding_box("Start the wash")
       expect not tab.overflows_horizontally(css("html"))
       expect 0.0 <= button.x and button.x + button.width <= F64(width)
@@ -34,13 +31,10 @@ test "the way in is wholly inside any window, however small" with test_tabs {
 test "in a wide window, the bubble stays just above the puppet, however tall the panel grows"
     with test_tabs {
   // A best time and Your eye chart each make the panel taller.
-  played = `{"best_ms": 40000, ` + saved_chart(1, 40_000, 1, 9)[1..]
+  played = saved_chart(1, 40_000, 1, 9, best_ms: 40_000)
   (width, height) = each((1280, 800), (1024, 600), (1920, 1080), (844, 390))
-  tab = open_blank_tab()
-  tab.resize(width, height)
   has_played = each(false, true)
-  if has_played { tab.store(:local, "history", played) }
-  tab.visit("/")
+  tab = open_game(window: (width, height), history: if has_played { played } else { none })
   expect tab.is_visible("Your eye chart") == has_played
     and tab.is_visible(css(".best")) == has_played
   (bubble, puppet) = (tab.bounding_box(css(".bubble")), tab.bounding_box(css(".puppet")))
@@ -58,9 +52,7 @@ fn is_at_top(tab: BrowserTab, height: Int) -> Bool {
 test "on a small phone, the game opens at its title, and Enter starts the wash" with test_tabs {
   set_time_limit(60s)
   (width, height) = each((375, 553), (320, 568))
-  tab = open_blank_tab()
-  tab.resize(width, height)
-  tab.visit("/")
+  tab = open_game(window: (width, height))
   expect is_at_top(tab, height)
   tab.press("enter")
   expect tab.is_visible("Heap 1 of 5 · 12 socks")
