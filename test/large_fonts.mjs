@@ -117,15 +117,6 @@ await withChromium(async (open) => {
     }
   }
 
-  async function findFivePairs() {
-    for (let heap = 1; heap < 5; heap++) {
-      await tab.solve();
-      await pressUntil(".step", ".step:not(.primary)");
-    }
-
-    await tab.solve();
-  }
-
   await checkIn(strips, "the first screen");
   await pressUntil(".welcome button:not(.primary)", "dialog");
   await checkIn(strips, "the chart");
@@ -146,7 +137,7 @@ await withChromium(async (open) => {
   });
 
   await pressUntil("dialog .primary", ".heap");
-  await findFivePairs();
+  await tab.findFivePairs();
   await checkIn(windows, "the last find");
   await pressUntil(".step", ".report");
   await checkIn(strips, "a practice's report");
@@ -164,7 +155,7 @@ await withChromium(async (open) => {
     }
   }
 
-  await findFivePairs();
+  await tab.findFivePairs();
   await pressUntil(".step", ".report");
   await checkIn(strips, "a wash's report");
   assert(faults.length === 0, `${faults.length} faults:\n${faults.join("\n")}`);

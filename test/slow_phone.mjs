@@ -101,24 +101,15 @@ await withChromium(async (open) => {
     }
   }
 
-  async function reachLastFind() {
-    for (let heap = 1; heap < 5; heap++) {
-      await tab.solve();
-      await tab.click(".step");
-    }
-
-    await tab.solve();
-  }
-
   // The first report shows where the second's button will be.
   await startOver();
-  await reachLastFind();
+  await tab.findFivePairs();
   await tab.click(".step");
   await rest(tab, 600);
   const washAgain = await tab.middleOf(".report .primary");
   await tab.tap(washAgain);
   await tab.waitFor(".heap");
-  await reachLastFind();
+  await tab.findFivePairs();
   await pressDuringWait(tab, ".step", presses["a tap"], washAgain, 800, 700);
   if (!(await tab.count(".report"))) faults.push("a tap after See what you skip");
   assert.deepEqual(faults, []);

@@ -1,7 +1,8 @@
 import test_tabs { css, wait }
-import ./chart_view { flawless_chart }
-import ./player { charted_washes, finish_wash, near_twin_counts, open_game, read_chart, start_wash }
-import ./report_screen { is_cramped }
+import ./layout { is_cramped }
+import ./player {
+  charted_washes, finish_wash, flawless_chart, near_twin_counts, open_game, read_chart, start_wash,
+}
 import ./samples { fullest_chart, history_before_the_chart, saved_chart }
 
 with test_tabs

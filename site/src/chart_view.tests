@@ -1,15 +1,10 @@
 import test_tabs { BrowserTab, css, wait }
 import ./player {
-  ask_for_hint, charted_washes, clear_heaps, clock, fall_for, finish_wash, read_chart, slip,
-  start_wash,
+  ask_for_hint, charted_washes, clear_heaps, clock, fall_for, finish_wash, flawless_chart,
+  read_chart, slip, start_wash,
 }
 
 with test_tabs
-
-pub const flawless_chart: List<Text> = [
-  "No blind spot yet", "cuffs: 0 slips in 15 chances", "heels: 0 slips in 15 chances",
-  "toes: 0 slips in 15 chances", "patterns: 0 slips in 15 chances",
-]
 
 test "a flawless wash has no blind spot, and its chart is above the table of heaps" {
   tab = start_wash()

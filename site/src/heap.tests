@@ -1,7 +1,7 @@
-import ./samples { socks_of }
+import ./samples { nine_socks, socks_of }
 
 test "a heap knows its true pair and its near twins, among which the pair is one sock" {
-  heap = Heap.of(socks_of("1111 0000 1112 2221 0000 2222 1120 2211 0002")) else panic("refused")
+  heap = nine_socks()
   expect (heap.puppet, heap.twin) == (1, 4)
   expect heap.near_twins() == Tally { cuff: 0, heel: 0, toe: 1, pattern: 3 }
 }

@@ -3,24 +3,14 @@ import colors
 import palette
 import test_tabs { BrowserTab, css, wait }
 import ./geometry { Point }
-import ./player { fall_for, find_pair, parts, read_heap, shapes_of, sock, solve, start_wash, yarns }
+import ./player { fall_for, find_pair, parts, read_heap, sock, solve, start_wash, yarns }
 import ./polygons { distance_to_outline, do_overlap, is_inside, is_on, middle, signed_area }
-import ./pose { ankle_end }
+import ./shapes { bodies, foot_of, shapes_of, spot_on, view_box }
 
 with test_tabs
 
 fn fill(tab: BrowserTab, at: Int, part: Str) -> colors.Color {
   colors.parse(tab.attribute(css("#sock-{at} .{part}"), "fill") else "") else panic("no fill")
-}
-
-// The stretch of a drawn sock that lies between its heel and its toe, where its pattern is read.
-pub fn foot_of(wool: [Point]) -> List<Point> {
-  var foot = List<Point>()
-  for corner, spot in outlines.whole_sock() {
-    if ankle_end + 2.0 <= spot.along <= toe_start - 2.0 { foot.push(wool[corner]) }
-  }
-
-  foot
 }
 
 // How many shapes each pattern has on a sock, and how many corners each of those has.
@@ -96,13 +86,15 @@ test "no sock is drawn over a cuff, a heel, a toe or a foot's pattern, or outsid
   set_time_limit(60s)
   tab = start_wash()
   for _ in 0..5 {
-    box = (tab.attribute(css(".heap"), "viewBox") else "").words().list()
-    [left, top, width, height] = box.filter_map(word => word.to_float()) else panic("a bad viewBox")
+    frame = view_box(tab, ".heap")
     var below = List<List<Point>>()
     for layer in 1..=tab.count(css(".sock")) {
       expect tab.attribute(css(".sock:nth-child({layer})"), "id") == "sock-{layer - 1}"
       body = shapes_of(tab, layer - 1, "wool")[0]
-      expect body.all(point => left < point.x < left + width and top < point.y < top + height)
+      expect body.all(point => {
+        0.0 < point.x - frame.x < frame.width and 0.0 < point.y - frame.y < frame.height
+      })
+
       expect not below.any(feature => do_overlap(body, feature))
       for part in ["cuff", "heel", "toe"] { below.extend(shapes_of(tab, layer - 1, part)) }
       below.push(foot_of(body))
@@ -122,7 +114,7 @@ test "socks are drawn bent, and about half of them flipped" {
       if signed_area(shapes_of(tab, at, "wool")[0]) > 0.0 { flipped += 1 }
 
       // On a straight sock, the cuff and the toe are over 200 apart.
-      reach = middle(shapes_of(tab, at, "cuff")[0]) - middle(shapes_of(tab, at, "toe")[0])
+      reach = spot_on(tab, at, "cuff") - spot_on(tab, at, "toe")
       if reach.length() < 195.0 { bent += 1 }
     }
 
@@ -170,15 +162,15 @@ test "in a real browser, a pointer that rests on a sock's focus ring doesn't mak
 // Points just outside each sock's outline, with the sock that shows there, if one does. They keep
 // clear of every line of ink, where either answer would be fair.
 fn points_beside_socks(tab: BrowserTab) -> List<(Point, Int)> {
-  bodies = List.filled_by(Size(tab.count(css(".sock"))), at => shapes_of(tab, at, "wool")[0])
+  all = bodies(tab)
   var points = List<(Point, Int)>()
-  for body in bodies {
+  for body in all {
     for corner in 0..body.size by 3 {
       for step in [Point { y: 3.0 }, Point { x: 3.0 }, Point { y: -3.0 }, Point { x: -3.0 }] {
         point = body[corner] + step
-        if bodies.any(other => distance_to_outline(point, other) < 2.0) { continue }
+        if all.any(other => distance_to_outline(point, other) < 2.0) { continue }
         if is_inside(point, body) { continue }
-        if bodies.find_last_where(other => is_inside(point, other)) is some(top) {
+        if all.find_last_where(other => is_inside(point, other)) is some(top) {
           points.push((point, top))
         }
       }
@@ -191,10 +183,10 @@ fn points_beside_socks(tab: BrowserTab) -> List<(Point, Int)> {
 test "in a real browser, a click on a sock that's in another's shadow picks up that sock" {
   tab = start_wash()
   wait(1s)
-  bodies = List.filled_by(12, at => shapes_of(tab, at, "wool")[0])
+  all = bodies(tab)
   shadow_offset = Point { x: 1.5, y: 4.0 }
   (point, shaded) = points_beside_socks(tab).first_where(((point, at)) => {
-    bodies[at + 1..].any(upper => is_inside(point - shadow_offset, upper))
+    all[at + 1..].any(upper => is_inside(point - shadow_offset, upper))
   }) else panic("no sock is in a shadow")
 
   tab.point_at(css(".heap"), point.x, point.y)
@@ -214,7 +206,7 @@ test "in a real browser, the pointer is on the sock that shows there, whatever e
   var points = points_beside_socks(tab)
   expect points.size >= 40
   for at in 0..12 {
-    for part in parts[..3] { points.push((middle(shapes_of(tab, at, part)[0]), at)) }
+    for part in parts[..3] { points.push((spot_on(tab, at, part), at)) }
   }
 
   for (point, at) in points {

@@ -1,13 +1,8 @@
-import ./samples { socks_of }
-
-// The true pair are at 1 and 4.
-fn new_hunt() -> Hunt {
-  Hunt(Heap.of(socks_of("1111 0000 1112 2221 0000 2222 1120 2211 0002")) else panic("refused"))
-}
+import ./samples { nine_socks }
 
 test "the true pair wins in either order, and then nothing changes" {
   (first, second) = each((1, 4), (4, 1))
-  var hunt = new_hunt()
+  var hunt = Hunt(nine_socks())
   expect hunt.tap(first) == :picked_up
   expect hunt.tap(second) == :found
   solved = copy hunt
@@ -17,14 +12,14 @@ test "the true pair wins in either order, and then nothing changes" {
 }
 
 test "a sock isn't its own twin" {
-  var hunt = new_hunt()
+  var hunt = Hunt(nine_socks())
   expect hunt.tap(1) == :picked_up
   expect hunt.tap(1) == :put_down
-  expect hunt == new_hunt()
+  expect hunt == Hunt(nine_socks())
 }
 
 test "false matches count against the features that differ, and cost time" {
-  var hunt = new_hunt()
+  var hunt = Hunt(nine_socks())
   for at in [0, 2, 6, 0] { _ = hunt.tap(at) }
 
   hunt.spend(1290ms)
@@ -34,7 +29,7 @@ test "false matches count against the features that differ, and cost time" {
 }
 
 test "each of two hints rules out more socks, and costs time" {
-  var hunt = new_hunt()
+  var hunt = Hunt(nine_socks())
   _ = hunt.tap(6)
   expect hunt.take_hint() == :pattern
   expect hunt.held == 6

@@ -1,17 +1,13 @@
 import test_tabs { BrowserTab, css, wait }
 import ./geometry { Point }
-import ./heap_view { foot_of }
 import ./player {
-  ask_for_hint, clock, find_pair, lifted, pairs_differing_in, parts, read_heap, shapes_of, sock,
-  solve, speech, start_practice, start_wash, tap, yarns,
+  ask_for_hint, clock, deal_until, find_pair, lifted, one_toe_skip, pairs_differing_in, parts,
+  read_heap, running_skips, sock, solve, speech, start_practice, start_wash, tap, yarns,
 }
 import ./polygons { do_overlap, is_inside, middle }
+import ./shapes { bodies, foot_of, shapes_of, spot_on, view_box }
 
 with test_tabs
-
-fn bodies(tab: BrowserTab) -> List<List<Point>> {
-  List.filled_by(Size(tab.count(css(".sock"))), at => shapes_of(tab, at, "wool")[0])
-}
 
 // The socks that nothing lies on.
 fn uncovered(tab: BrowserTab) -> List<Int> {
@@ -38,17 +34,6 @@ fn crossing(tab: BrowserTab) -> Crossing? {
   }
 
   none
-}
-
-// Starts over until the first heap has what a test needs.
-fn deal_until<T>(tab: BrowserTab, find: fn() -> T?) -> T {
-  for _ in 0..200 {
-    if find() is some(found) { return found }
-    tab.click("Pause")
-    tab.click("Start over")
-  }
-
-  panic("no heap had it")
 }
 
 fn click_at(tab: BrowserTab, spot: Point) {
@@ -81,7 +66,7 @@ test "in a real browser, a click lifts a sock that's cut in two, and another put
   Crossing { lower, upper, spot } = deal_until(tab, () => crossing(tab))
   wait(1s)
   (drawn, boxes) = (drawings(tab), tab.bounding_boxes(css(".sock .wool")))
-  toe = middle(shapes_of(tab, lower, "toe")[0])
+  toe = spot_on(tab, lower, "toe")
   tab.point_at(css(".heap"), toe.x, toe.y)
   expect tab.count(css("#sock-{lower}:hover")) == 1 and lifted(tab) is none
 
@@ -141,8 +126,7 @@ test "a false match puts the lifted sock back, and is ringed in the heap" {
   expect lifted(tab) == held
   tap(tab, other)
   expect lifted(tab) is none and clock(tab) == "3.0 s"
-  expect tab.texts(css(".so-far strong"))[0] == "toes"
-  expect tab.texts(css(".so-far .count")) == ["1 skip", "0 skips", "0 skips", "0 skips"]
+  expect running_skips(tab) == one_toe_skip
   wait(1s)
   rings = tab.bounding_boxes(css(".heap .ring"))
   expect rings.size == 2
@@ -209,10 +193,10 @@ test "every sock is lifted in its own yarns, pattern and pose, and leaves the he
       expect tab.name_of(css(".lifted")) == "In your hand: {tab.name_of(sock(at))}"
 
       // Its frame cuts off neither the sock nor its halo.
-      box = (tab.attribute(css(".lifted"), "viewBox") else "").words().list()
-      [left, top, width, height] = box.filter_map(word => word.to_float()) else panic("a bad box")
+      frame = view_box(tab, ".lifted")
       expect shapes_of(tab, at, "wool")[0].all(point => {
-        8.0 <= point.x - left <= width - 8.0 and 8.0 <= point.y - top <= height - 8.0
+        8.0 <= point.x - frame.x <= frame.width - 8.0
+          and 8.0 <= point.y - frame.y <= frame.height - 8.0
       })
 
       tap(tab, at)

@@ -1,7 +1,7 @@
 // Plays the page at random beside a plain model of the README's rules. This covers game.stet, which
 // stands between the player and the proved rules. The model knows only the socks' labels.
 import test_tabs { BrowserTab, css, wait }
-import ./player { clock, find_pair, lifted, parts, read_heap, sock, start_wash, tap }
+import ./player { clock, find_pair, lifted, parts, read_heap, running_skips, sock, start_wash, tap }
 
 with test_tabs
 
@@ -112,10 +112,9 @@ fn expect_agreement(tab: BrowserTab, model: Model) {
   expect clock(tab)
     == if minutes == 0 { "{seconds}.0 s" } else { "{minutes}:{seconds.zero_pad(2)}.0" }
   expect (tab.count(css(".step.primary")) == 1) == model.is_solved
-  (names, counts) = (tab.texts(css(".so-far strong")), tab.texts(css(".so-far .count")))
+  bars = running_skips(tab)
   for i, part in parts {
-    row = names.find("{part}s") else panic("a feature has no bar")
-    expect counts[row].cut(' ').0 == "{model.skips[i]}"
+    expect bars.any(bar => bar.starts_with("{part}s: {model.skips[i]} skip"))
   }
 }
 

@@ -3,10 +3,10 @@
 import json { Json }
 import test_tabs { BrowserTab, css, wait }
 import ./geometry { Point, whole }
-import ./heap_view { foot_of }
 import ./loads { Load, Yarn }
-import ./player { open_game, parts, read_heap, shapes_of, sock, solve }
+import ./player { open_game, parts, read_heap, sock, solve }
 import ./polygons { distance_to_outline, is_inside, middle }
+import ./shapes { foot_of, shapes_of, view_box }
 
 data Pixel { x: Int, y: Int, color: Text }
 Pixel is Json
@@ -67,14 +67,13 @@ fn paint_of(
 
 // Where an <svg>'s origin is in a picture, and how many pixels there are to one of its units.
 fn framing(tab: BrowserTab, device: Device, svg: Str) -> (Point, F64) {
-  words = (tab.attribute(css(svg), "viewBox") else "").words().list()
-  [left, top, width, height] = words.filter_map(word => word.to_float()) else panic("a bad viewBox")
-  box = tab.bounding_box(css(svg))
-  scale = min(box.width / width, box.height / height)
+  (frame, box) = (view_box(tab, svg), tab.bounding_box(css(svg)))
+  scale = min(box.width / frame.width, box.height / frame.height)
 
   // Chromium paints an <svg> from the nearest whole pixel, which matters in a small one.
   center = Point { x: box.x.round() + box.width / 2.0, y: box.y.round() + box.height / 2.0 }
-  origin = center - Point { x: left + width / 2.0, y: top + height / 2.0 } * scale
+  origin =
+    center - Point { x: frame.x + frame.width / 2.0, y: frame.y + frame.height / 2.0 } * scale
   (origin * device.pixel_ratio, scale * device.pixel_ratio)
 }
 

@@ -1,20 +1,11 @@
 import test_tabs { BoundingBox, BrowserTab, css, wait }
+import ./layout { holds, window_of }
 import ./player {
-  ask_for_hint, fall_for, find_pair, open_game, parts, solve, start_practice, start_wash, tap,
+  ask_for_hint, fall_for, find_pair, open_game, parts, running_skips, solve, start_practice,
+  start_wash, tap,
 }
 
 with test_tabs
-
-fn holds(outer: BoundingBox, inner: BoundingBox) -> Bool {
-  outer.x <= inner.x
-    and inner.x + inner.width <= outer.x + outer.width
-    and outer.y <= inner.y
-    and inner.y + inner.height <= outer.y + outer.height
-}
-
-fn window_of(width: Int, height: Int) -> BoundingBox {
-  BoundingBox { x: 0.0, y: 0.0, width: F64(width), height: F64(height) }
-}
 
 test "a finger can play, everything fits the window, and the heap stays put" {
   set_time_limit(120s)
@@ -224,8 +215,8 @@ test "a wide window keeps count of the skips of the whole wash" {
   solve(tab)
   tab.click("Next heap")
   fall_for(tab, ["heel", "toe"])
-  expect tab.texts(css(".so-far strong")) == ["toes", "heels", "cuffs", "patterns"]
-  expect tab.texts(css(".so-far .count")) == ["2 skips", "1 skip", "0 skips", "0 skips"]
+  expect running_skips(tab)
+    == ["toes: 2 skips", "heels: 1 skip", "cuffs: 0 skips", "patterns: 0 skips"]
 }
 
 test "random clicks, keys and reloads break nothing" {

@@ -1,6 +1,5 @@
 // A player for the page tests, who knows only what the page shows.
 import test_tabs { BrowserTab, css, open_blank_tab, wait }
-import ./geometry { Point }
 import ./loads { Yarn }
 import ./samples { one_of_each, saved_chart }
 
@@ -76,6 +75,17 @@ pub fn find_pair(tab: BrowserTab, differing_in: [Text]) -> (Int, Int) {
   pairs_differing_in(read_heap(tab), differing_in).first() else panic("there's no such pair")
 }
 
+// Starts over until the first heap has what a test needs.
+pub fn deal_until<T>(tab: BrowserTab, find: fn() -> T?) -> T {
+  for _ in 0..300 {
+    if find() is some(found) { return found }
+    tab.click("Pause")
+    tab.click("Start over")
+  }
+
+  panic("no heap had it")
+}
+
 // The middle of a bent sock's box may be off the sock, so this sends the click to the sock itself.
 pub fn tap(tab: BrowserTab, at: Int) { tab.fire_event(sock(at), "click") }
 
@@ -105,17 +115,6 @@ pub fn yarns(tab: BrowserTab, selector: Str) -> List<Text> {
   parts[..3].map(part => {
     fill = tab.attribute(css("{selector} .{part}"), "fill") else panic("there's no {part}")
     Yarn.all.first_where(yarn => yarn.color == fill)?.name else "?"
-  })
-}
-
-// The shapes that are really drawn for a part of a sock, such as "wool" or "pattern".
-pub fn shapes_of(tab: BrowserTab, at: Int, part: Str) -> List<List<Point>> {
-  path = tab.attribute(css("#sock-{at} .{part}"), "d") else panic("a part isn't drawn")
-  path.replace("Z", "").split('M').list()[1..].map(polygon => {
-    polygon.split('L').list().map(corner => {
-      [x, y] = corner.words().list().filter_map(word => word.to_float()) else panic("a bad corner")
-      Point { x, y }
-    })
   })
 }
 
@@ -154,11 +153,30 @@ pub fn clear_heaps(tab: BrowserTab, count: Int) {
   }
 }
 
+fn read_bars(tab: BrowserTab, list: Str, figure: Str) -> List<Text> {
+  (names, figures) = (tab.texts(css("{list} strong")), tab.texts(css("{list} {figure}")))
+  expect names.size == figures.size
+  List.filled_by(names.size, i => "{names[i]}: {figures[i]}")
+}
+
+// The bars of "What your eye has skipped", from the top, which only a large window shows.
+pub fn running_skips(tab: BrowserTab) -> List<Text> { read_bars(tab, ".so-far", ".count") }
+
+// What `running_skips` gives after one false match of toe twins.
+pub const one_toe_skip: List<Text> = [
+  "toes: 1 skip", "cuffs: 0 skips", "heels: 0 skips", "patterns: 0 skips",
+]
+
 // The eye chart's heading, and then its bars, such as "toes: 1 slip in 19 chances".
 pub fn read_chart(tab: BrowserTab) -> List<Text> {
-  (names, counts) = (tab.texts(css(".features strong")), tab.texts(css(".features .slips")))
-  tab.texts(css(".chart h2")) + List.filled_by(names.size, i => "{names[i]}: {counts[i]}")
+  tab.texts(css(".chart h2")) + read_bars(tab, ".features", ".slips")
 }
+
+// What `read_chart` gives after one wash with no false match.
+pub const flawless_chart: List<Text> = [
+  "No blind spot yet", "cuffs: 0 slips in 15 chances", "heels: 0 slips in 15 chances",
+  "toes: 0 slips in 15 chances", "patterns: 0 slips in 15 chances",
+]
 
 pub fn charted_washes(tab: BrowserTab) -> List<Text> { tab.texts(css(".washes li")) }
 

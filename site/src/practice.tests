@@ -1,8 +1,8 @@
 import test_tabs { BrowserTab, css, wait }
-import ./chart_view { flawless_chart }
 import ./player {
-  ask_for_hint, charted_washes, clear_heaps, clock, fall_for, finish_wash, near_twin_counts, parts,
-  read_chart, slip, solve, speech, start_practice, start_wash,
+  ask_for_hint, charted_washes, clear_heaps, clock, fall_for, finish_wash, flawless_chart,
+  near_twin_counts, one_toe_skip, parts, read_chart, running_skips, slip, solve, speech,
+  start_practice, start_wash,
 }
 
 with test_tabs
@@ -47,8 +47,7 @@ test "a practice's extra skip is shown nowhere, and doesn't reach the next wash"
   tab = practice_heels_after_a_flawless_wash()
   fall_for(tab, ["toe"])
   solve(tab)
-  expect clock(tab) == "3.0 s" and tab.texts(css(".so-far strong"))[0] == "toes"
-  expect tab.texts(css(".so-far .count")) == ["1 skip", "0 skips", "0 skips", "0 skips"]
+  expect clock(tab) == "3.0 s" and running_skips(tab) == one_toe_skip
   expect speech(tab) == "You skipped toes. The next heap has more near twins in heels and toes."
   tab.click("Next heap")
   expect near_twin_counts(tab) == [1, 4, 3, 1]

@@ -1,7 +1,8 @@
 import test_tabs { BrowserTab, css }
+import ./layout { is_cramped }
 import ./player {
-  clock, find_pair, finish_wash, near_twin_counts, pairs_differing_in, parts, read_heap, solve,
-  start_wash, tap,
+  clock, deal_until, find_pair, finish_wash, near_twin_counts, one_toe_skip, pairs_differing_in,
+  parts, read_heap, running_skips, solve, start_wash, tap,
 }
 import ./samples { fullest_chart }
 
@@ -39,29 +40,20 @@ test "the table keeps cuffs and patterns apart, and the ring is where its label 
   }
 }
 
-// Starts over until the true pair has red toes, and another sock is the same but for its navy toe.
-// Returns the position of that sock.
-fn deal_navy_toed_decoy(tab: BrowserTab) -> Int {
-  for _ in 0..300 {
-    heap = read_heap(tab)
-    pair = heap[pairs_differing_in(heap, [])[0].0]
-    decoy = heap.find([pair[0], pair[1], "navy", pair[3]])
-    if pair[2] == "red" and decoy is some(at) { return at }
-    tab.click("Pause")
-    tab.click("Start over")
-  }
-
-  panic("the true pair never has such a near twin")
+// If the true pair has red toes, the position of a sock that's the same but for its navy toe.
+fn navy_toed_decoy(tab: BrowserTab) -> Int? {
+  heap = read_heap(tab)
+  pair = heap[pairs_differing_in(heap, [])[0].0]
+  if pair[2] == "red" { heap.find([pair[0], pair[1], "navy", pair[3]]) } else { none }
 }
 
 test "a near twin of the true pair is counted once, in the heap, the skips and the table" {
   set_time_limit(120s)
   tab = start_wash()
-  tap(tab, deal_navy_toed_decoy(tab))
+  tap(tab, deal_until(tab, () => navy_toed_decoy(tab)))
   tap(tab, find_pair(tab, []).1)
   expect near_twin_counts(tab) == [1, 1, 1, 1] and clock(tab) == "3.0 s"
-  expect tab.texts(css(".so-far strong"))[0] == "toes"
-  expect tab.texts(css(".so-far .count")) == ["1 skip", "0 skips", "0 skips", "0 skips"]
+  expect running_skips(tab) == one_toe_skip
   solve(tab)
   tab.click("Next heap")
   expect near_twin_counts(tab) == [1, 1, 5, 1]
@@ -139,16 +131,6 @@ test "the heading, the copied result and the count of all washes tell of the sam
 
   sentences = tab.texts(css("h1, .all-time")) + [tab.copied() else panic("nothing was copied")]
   expect sentences.map(gist) == [expected, expected, expected]
-}
-
-// Whether anything that's shown spills sideways, or lies on top of something else.
-pub fn is_cramped(tab: BrowserTab, boxes_of: Str) -> Bool {
-  boxes = tab.bounding_boxes(css(boxes_of))
-  for i, box in boxes {
-    if boxes[..i].any(other => other.overlaps(box)) { return true }
-  }
-
-  tab.overflows_horizontally(css("html, dialog, .panel, .chart, .heaps, {boxes_of}"))
 }
 
 test "from 320 pixels up, the fullest chart and table are compact, and don't scroll sideways" {

@@ -1,5 +1,6 @@
 // Socks and saved histories for the tests.
 import json
+import ./heap { Heap }
 import ./sock { Sock, Style }
 import ./tally { Tally }
 
@@ -10,6 +11,12 @@ pub fn socks_of(codes: Str) -> List<Sock> {
       code.bytes.map(digit => Style(Int(digit - '0'))) else panic("{code}")
     Sock { cuff, heel, toe, pattern }
   })
+}
+
+// The true pair are at 1 and 4, and 8 is their near twin in the pattern. The other near twins
+// are 0 and 2, and 3 and 5, in the pattern, and 3 and 7 in the toe.
+pub fn nine_socks() -> Heap {
+  Heap.of(socks_of("1111 0000 1112 2221 0000 2222 1120 2211 0002")) else panic("refused")
 }
 
 // These socks, with any that match exactly counted as one.

@@ -1,14 +1,10 @@
 import random
-import ./heap { Heap }
 import ./knitting { knit }
-import ./samples { socks_of }
+import ./samples { nine_socks }
 import ./sock { differences }
 
-// The true pair are at 1 and 4, and 8 is their near twin in the pattern. The other near twins
-// are 0 and 2, and 3 and 5, in the pattern, and 3 and 7 in the toe.
 fn after_taps(taps: [Int]) -> Hunt {
-  heap = Heap.of(socks_of("1111 0000 1112 2221 0000 2222 1120 2211 0002")) else panic("refused")
-  var hunt = Hunt(heap)
+  var hunt = Hunt(nine_socks())
   for at in taps { _ = hunt.tap(at) }
 
   hunt

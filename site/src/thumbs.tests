@@ -1,9 +1,8 @@
 // Plays with real fingers, in a real browser.
 import random { Rng }
 import test_tabs { BrowserTab, css, wait }
-import ./geometry { Point }
-import ./player { clock, find_pair, lifted, parts, shapes_of, start_wash }
-import ./polygons { middle }
+import ./player { clock, find_pair, lifted, one_toe_skip, parts, running_skips, start_wash }
+import ./shapes { spot_on }
 import ./words
 
 with test_tabs
@@ -13,9 +12,6 @@ fn start_on_phone() -> BrowserTab {
   wait(1s)
   tab
 }
-
-// Nothing ever lies on a cuff, a heel or a toe.
-fn spot_on(tab: BrowserTab, at: Int, part: Str) -> Point { middle(shapes_of(tab, at, part)[0]) }
 
 fn land(tab: BrowserTab, finger: Int, at: Int, part: Str = "toe") {
   spot = spot_on(tab, at, part)
@@ -43,8 +39,7 @@ test "two thumbs that overlap on toe twins are one false match, and leave nothin
   tap_with_both_thumbs(tab, find_pair(tab, ["toe"]), each(1, 2))
   expect clock(tab) == "4.0 s" and lifted(tab) is none
   tab.resize(1280, 800)
-  expect tab.texts(css(".so-far strong"))[0] == "toes"
-  expect tab.texts(css(".so-far .count")) == ["1 skip", "0 skips", "0 skips", "0 skips"]
+  expect running_skips(tab) == one_toe_skip
 }
 
 test "one finger's tap picks a sock up, leaves it held, and gives it the focus" {

@@ -139,6 +139,17 @@ class Tab {
     for (const sock of await this.pairDifferingIn()) await this.click(sock);
     await this.waitFor(".step.primary");
   }
+
+  // Plays from the first heap to the last find, and stops short of the report.
+  async findFivePairs() {
+    for (let heap = 1; heap < 5; heap++) {
+      await this.solve();
+      await this.click(".step");
+      await this.waitFor(".step:not(.primary)");
+    }
+
+    await this.solve();
+  }
 }
 
 // Gives `use` a function that opens the game in a new tab, and closes the browser afterward.
