@@ -1,7 +1,7 @@
 import test_tabs { BrowserTab, css, wait }
 import ./player {
-  ask_for_hint, clock, fall_for, find_pair, near_twin_counts, pairs_differing_in, read_heap, sock,
-  solve, start_wash, tap,
+  ask_for_hint, clear_heaps, clock, deal_until, fall_for, find_pair, near_twin_counts,
+  pairs_differing_in, parts, read_heap, sock, solve, start_practice, start_wash, tap,
 }
 
 with test_tabs
@@ -35,6 +35,18 @@ test "the next heap has more near twins in just the features that were skipped" 
   solve(tab)
   tab.click("Next heap")
   expect near_twin_counts(tab) == [3, 1, 5, 3]
+}
+
+test "a false match in three features costs three seconds, and the first gets the odd near twin" {
+  set_time_limit(60s)
+  tab = start_wash()
+  skipped = parts[1..]
+  _ = deal_until(tab, () => pairs_differing_in(read_heap(tab), skipped).first())
+  fall_for(tab, skipped)
+  expect clock(tab) == "3.0 s"
+  solve(tab)
+  tab.click("Next heap")
+  expect near_twin_counts(tab) == [1, 3, 2, 2]
 }
 
 test "a sock is picked up by one tap and put down by another, at no cost" {
@@ -87,6 +99,31 @@ test "a press that comes right after Next heap or a hint doesn't buy a hint" {
   ask_for_hint(tab)
   tab.click("Hint (+10 s)")
   expect clock(tab) == "11.0 s"
+}
+
+test "H buys no hint in a pause, or until half a second after it" {
+  tab = start_wash()
+  wait(1s)
+  tab.click("Pause")
+  tab.press("h")
+  tab.click("Keep looking")
+  wait(400ms)
+  tab.press("h")
+  expect tab.count(css(".faded")) == 0 and clock(tab) == "1.4 s"
+  wait(300ms)
+  tab.press("h")
+  expect tab.count(css(".faded")) == 8 and clock(tab) == "11.7 s"
+}
+
+test "a double click on a practice's last button doesn't start it again" {
+  set_time_limit(60s)
+  tab = start_practice("toe")
+  clear_heaps(tab, 5)
+  tab.click("Practice again")
+  expect tab.is_visible(css(".report"))
+  wait(1s)
+  tab.click("Practice again")
+  expect tab.is_visible("Heap 1 of 5 · 12 socks")
 }
 
 test "a double click on the last button doesn't throw the report away" {

@@ -208,6 +208,20 @@ test "in a small window, a pause shows all of its buttons" {
   expect tab.bounding_boxes(css("dialog button")).all(button => holds(dialog, button))
 }
 
+test "the running skips, the clothesline and the puppet each show from an exact size up" {
+  set_time_limit(60s)
+  tab = start_wash()
+  for (part, width, height, is_shown) in [
+    (".so-far", 1056, 672, true), (".so-far", 1055, 672, false), (".so-far", 1056, 671, false),
+    (".clothesline", 545, 500, true), (".clothesline", 544, 500, false),
+    (".puppet", 640, 321, true), (".puppet", 640, 320, false),
+    (".puppet", 400, 449, true), (".puppet", 400, 448, false),
+  ] {
+    tab.resize(width, height)
+    expect tab.is_visible(css(part)) == is_shown
+  }
+}
+
 test "a wide window keeps count of the skips of the whole wash" {
   tab = start_wash()
   tab.resize(1280, 800)

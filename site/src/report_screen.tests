@@ -74,6 +74,22 @@ test "a wash with no false matches blames no feature" {
   expect tab.texts(css(".ranking .count")) == ["0 skips", "0 skips", "0 skips", "0 skips"]
 }
 
+test "neither a first wash nor a tie is a best time, but a faster one is" {
+  set_time_limit(120s)
+  tab = start_wash()
+  for _ in 0..2 {
+    finish_wash(tab, 2s)
+    expect tab.texts(css(".summary")) == [
+      "Five pairs in 10.0 s, with 0 false matches. Go faster, and see which detail slips first.",
+    ]
+    tab.click("Wash again")
+  }
+
+  finish_wash(tab, 1s, mistakes: [["toe"]])
+  expect tab.texts(css(".summary"))
+    == ["Five pairs in 8.0 s, with 1 false match. That's your best time yet!"]
+}
+
 test "another wash starts afresh, but remembers what was skipped in the last heap" {
   tab = start_wash()
   finish_wash(tab, 1s, mistakes: [["toe"], [], [], [], ["heel"]])

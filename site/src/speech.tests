@@ -28,6 +28,28 @@ test "the puppet stops asking for a twin once the sock is put down" {
   expect player.speech(tab) == "Tap the only two socks that match exactly."
 }
 
+test "the puppet greets each heap of a flawless wash, and says what comes after each find" {
+  set_time_limit(60s)
+  tab = start_wash()
+  var cries = List<Text>(), forecasts = List<Text>()
+  for _ in 0..5 {
+    cries.extend(tab.texts(css(".bubble strong")))
+    solve(tab)
+    forecasts.push(player.speech(tab))
+    tab.click(css(".step"))
+  }
+
+  expect cries == [
+    "I'm in there, with my twin!", "Oh no. Washed again.", "Who keeps doing this?",
+    "That was the spin cycle.", "One last heap!",
+  ]
+  expect forecasts[..4].all(said => {
+    said == "No false matches! Next, a few more near twins of every kind."
+  })
+
+  expect forecasts[4] == "That's the whole wash, and I know how you look at socks."
+}
+
 fn portrait(tab: BrowserTab) -> List<Text> { yarns(tab, ".puppet") }
 
 fn has_pattern(tab: BrowserTab) -> Bool { tab.count(css("#puppet-fabric:has(path)")) == 1 }

@@ -2,7 +2,7 @@
 import random { Rng }
 import test_tabs { BrowserTab, css, wait }
 import ./player { clock, find_pair, lifted, one_toe_skip, parts, running_skips, start_wash }
-import ./shapes { spot_on }
+import ./shapes { spot_on, view_box }
 import ./words
 
 with test_tabs
@@ -49,6 +49,40 @@ test "one finger's tap picks a sock up, leaves it held, and gives it the focus" 
   tab.finger_up()
   wait(1s)
   expect lifted(tab) == 5 and tab.is_focused(css("#sock-5"))
+}
+
+test "a finger that slides 10 pixels is a tap, and one that slides 20 isn't" {
+  set_time_limit(120s)
+  (pixels, is_tap) = each((10.0, true), (20.0, false))
+  tab = start_on_phone()
+  (frame, box) = (view_box(tab, ".heap"), tab.bounding_box(css(".heap")))
+  scale = min(box.width / frame.width, box.height / frame.height)
+  spot = spot_on(tab, 5, "toe")
+  land(tab, 1, 5)
+  tab.finger_move(css(".heap"), spot.x, spot.y + pixels / scale)
+  tab.finger_up()
+  expect lifted(tab) == if is_tap { 5 } else { none }
+}
+
+test "a finger's quick double tap picks a sock up and puts it down, at no cost" {
+  set_time_limit(120s)
+  tab = start_on_phone()
+  tab.tap(css("#sock-5 .toe"))
+  expect lifted(tab) == 5
+  wait(100ms)
+  tab.tap(css("#sock-5 .toe"))
+  expect lifted(tab) is none and clock(tab) == "1.1 s"
+}
+
+// A browser sends a finger's click to the control that it takes the finger to have meant.
+test "the click that follows a finger on a sock buys no hint, and the next finger can" {
+  set_time_limit(120s)
+  tab = start_on_phone()
+  tab.tap(css("#sock-5 .toe"))
+  tab.fire_event(css(".step"), "click", detail: "1")
+  expect tab.count(css(".faded")) == 0
+  tab.tap(css(".step"))
+  expect tab.count(css(".faded")) == 8
 }
 
 // One finger's stay on a sock. Its times are steps of a gesture.
