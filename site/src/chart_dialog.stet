@@ -8,6 +8,6 @@ pub view ChartDialog(on.close) {
     <button class="icon" aria-label="Close" autofocus on.click={on.close()}>
       <Icon name={icons.x}/>
     </button>
-    <EyeChart chart={game.history.chart}/>
+    <EyeChart chart={game.history.chart} on.practice={game.start(practicing: value.feature)}/>
   </dialog.Dialog>
 }

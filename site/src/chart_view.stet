@@ -2,14 +2,14 @@
 import ./blind_spots { blind_spots, weakest_first }
 import ./chart { Chart }
 import ./findings { verdict }
-import ./game
-import ./presses
 import ./ranking_view { Bar }
 import ./score { Score }
 import ./sock { Feature }
 import ./words
 
-pub view EyeChart(chart: Chart) {
+pub data PracticeRequest { feature: Feature, click: PointerEvent }
+
+pub view EyeChart(chart: Chart, on.practice: PracticeRequest) {
   live score = chart.score()
 
   <div class="chart">
@@ -27,7 +27,7 @@ pub view EyeChart(chart: Chart) {
           <span class="slips">
             {words.slips(@score.slips.at(feature), @score.chances.at(feature))}
           </span>
-          <button on.click={game.start(presses.of_click(event), practicing: feature)}>
+          <button on.click={on.practice(PracticeRequest { feature, click: event })}>
             "Practice {feature.name}s"
           </button>
         </li>

@@ -30,7 +30,7 @@ pub fn press(event: KeyEvent) {
   command = @listener.press(event, all) else return
   match command {
     :put_down => game.put_down()
-    :hint => game.take_hint(presses.of_key(event))
+    :hint => if presses.key_counts(event) { game.take_hint() }
     :pause => game.pause()
     :sound => sound.toggle()
   }

@@ -3,7 +3,7 @@ import random { Rng }
 import storage
 import ./history { History, read_history }
 import ./news { News }
-import ./presses { Press }
+import ./presses
 import ./sock { Feature }
 import ./sound
 import ./wash { Wash }
@@ -46,8 +46,7 @@ fn read_clock() {
 }
 
 // Starts a practice of this feature, or else an ordinary wash.
-pub fn start(press: Press, practicing: Feature? = none) {
-  if @stage == :reporting and presses.is_too_soon(press) { return }
+pub fn start(practicing: Feature? = none) {
   var rng = new_rng()
   begin(match practicing {
     some(feature) => Wash.practice(feature, heap_aspect(), edit rng)
@@ -55,9 +54,9 @@ pub fn start(press: Press, practicing: Feature? = none) {
   })
 }
 
-pub fn start_over(press: Press) {
+pub fn start_over() {
   current = @wash else return
-  start(press, practicing: current.practicing)
+  start(practicing: current.practicing)
 }
 
 pub fn stop_practicing() {
@@ -77,7 +76,7 @@ fn begin(take dealt: Wash) {
   @stage = :playing
   @news = :dealt
   @clock_read_at = Clock.monotonic()
-  presses.settle()
+  presses.note_new_buttons()
 }
 
 pub fn pause() {
@@ -88,12 +87,12 @@ pub fn pause() {
 pub fn resume() {
   read_clock()
   @stage = :playing
-  presses.settle()
+  presses.note_new_buttons()
 }
 
 pub fn show_report() {
   @stage = :reporting
-  presses.settle()
+  presses.note_new_buttons()
 }
 
 fn new_rng() -> Rng { random.new(Random.below(1 << 48)) }
@@ -134,10 +133,9 @@ pub fn put_down() {
   if @wash?.hunt.held is some(at) { tap(at) }
 }
 
-pub fn take_hint(press: Press) {
-  if presses.is_too_soon(press) { return }
+pub fn take_hint() {
   edit current = @wash else return
   feature = current.take_hint() else return
   announce(:hinted(feature))
-  presses.settle()
+  presses.note_new_buttons()
 }

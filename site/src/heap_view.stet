@@ -5,10 +5,9 @@ import ./loads { Load }
 import ./outlines
 import ./pile { Pile }
 import ./pose { Pose, Spot, toe_start }
-import ./presses
 import ./puppet { Eye }
 import ./sock_view { Drawing, Ring, path_of }
-import ./touch
+import ./taps
 
 const margin = 8
 
@@ -17,13 +16,6 @@ pub view HeapOfSocks(hunt: Hunt, pile: Pile, load: Load) {
   live width = @bounds.right - @bounds.left + 2 * margin
   live height = @bounds.bottom - @bounds.top + 2 * margin
   live false_match: FalseMatch? = if game.news is :false_match(pair) { pair } else { none }
-  var clicked: Int? = none
-
-  // A double click would otherwise undo itself, or sweep away the rings of a false match.
-  fn click(at: Int, click_count: Int) {
-    if click_count < 2 or @clicked != at { game.tap(at) }
-    @clicked = at
-  }
 
   <svg
     class="heap"
@@ -32,10 +24,8 @@ pub view HeapOfSocks(hunt: Hunt, pile: Pile, load: Load) {
     aria-label="The heap"
     tabindex="-1"
     autofocus
-    // A finger's mousedown comes after its tap, and would take the focus back from Next heap.
-    on.mousedown={if hunt.is_solved and presses.is_spent(event) { event.prevent_default() }}
-    // A desktop's touch screen opens a menu for two fingers, or for one that stays.
-    on.contextmenu={if event.touch { event.prevent_default() }}
+    on.mousedown={taps.mouse_down_in_heap(event)}
+    on.contextmenu={taps.menu_in_heap(event)}
   >
     // The glow goes under the whole heap, so that it can't hide anything.
     for at, layer in pile.layers key at {
@@ -56,10 +46,10 @@ pub view HeapOfSocks(hunt: Hunt, pile: Pile, load: Load) {
         aria-pressed={hunt.held == at}
         aria-disabled={is_out or hunt.is_solved}
         style.animation-delay="{at * 8}ms"
-        on.pointerdown={touch.land(event, at)}
-        on.click={if not presses.is_spent(event) { click(at, event.click_count) }}
-        on.keydown.enter.prevent={if not event.repeat { game.tap(at) }}
-        on.keydown.space.prevent={if not event.repeat { game.tap(at) }}
+        on.pointerdown={taps.pointer_down_on(at, event)}
+        on.click={taps.click_on(at, event)}
+        on.keydown.enter.prevent={taps.key_on(at, event)}
+        on.keydown.space.prevent={taps.key_on(at, event)}
       >
         <Drawing sock={sock} pose={pile.layers[at].pose} load={load}/>
         if hunt.is_solved and not is_out { <Eyes pose={pile.layers[at].pose}/> }

@@ -2,7 +2,6 @@ import widgets/dialog
 import widgets/shortcuts
 import ./commands
 import ./game
-import ./presses
 
 pub view PauseDialog() {
   <dialog.Dialog aria-label="Paused" on.close={game.resume()}>
@@ -15,7 +14,7 @@ pub view PauseDialog() {
       </div>
       <div class="row">
         <button class="primary" autofocus on.click={game.resume()}>"Keep looking"</button>
-        <button on.click={game.start_over(presses.of_click(event))}>"Start over"</button>
+        <button on.click={game.start_over()}>"Start over"</button>
         if game.wash?.practicing is not none {
           <button on.click={game.stop_practicing()}>"Stop practicing"</button>
         }

@@ -13,23 +13,16 @@ import ./recipe { heaps_per_wash }
 import ./sock { Feature }
 import ./sound
 import ./speech { speech }
-import ./touch
+import ./taps
 import ./wash { Wash }
 import ./words
 
 pub view PlayScreen(wash: Wash) {
-  // A finger doesn't tap a sock that has gone from under it.
-  task forget_fingers {
-    restart on game.stage, wash.earlier.size
-
-    touch.forget()
-  }
-
   <div
     class="play"
-    on.pointermove={touch.move(event)}
-    on.pointerup={touch.leave(event)}
-    on.pointercancel={touch.cancel(event)}
+    on.pointermove={taps.pointer_move(event)}
+    on.pointerup={taps.pointer_up(event)}
+    on.pointercancel={taps.pointer_cancel(event)}
   >
     <header>
       <hgroup>
@@ -99,8 +92,8 @@ view Narrator(wash: Wash) {
       <div
         class="hand"
         role="presentation"
-        on.pointerdown={touch.land(event, at)}
-        on.click={game.put_down()}
+        on.pointerdown={taps.pointer_down_on(at, event)}
+        on.click={taps.click_on_lifted_sock()}
       >
         <LiftedSock
           sock={wash.hunt.heap.socks[at]}
@@ -120,7 +113,7 @@ view NextStep(wash: Wash) {
     <button
       class="step"
       disabled={not wash.hunt.has_hint()}
-      on.click={game.take_hint(presses.of_click(event))}
+      on.click={if presses.click_counts(event) { game.take_hint() }}
     >
       <Icon name={icons.lightbulb}/>
       "Hint (+{words.seconds(hint_penalty)})"

@@ -144,13 +144,6 @@ test "with nowhere to save, a practice doesn't lose the chart" {
   expect read_chart(tab) == flawless_chart
 }
 
-test "a double click on the last button doesn't start a practice" {
-  tab = start_wash()
-  clear_heaps(tab, 5)
-  tab.click("Practice heels")
-  expect tab.is_visible("Nothing got past your eye")
-}
-
 test "random clicks, keys and reloads break nothing in a practice, or with a chart" {
   set_time_limit(120s)
   start_practice("heel").run_random_steps(60)

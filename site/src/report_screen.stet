@@ -37,11 +37,9 @@ pub view ReportScreen(wash: Wash) {
         </p>
         <Ranking skips={@skips}/>
         <div class="row">
-          <button class="primary" on.click={game.start(presses.of_click(event))}>
-            "Wash again"
-          </button>
+          <button class="primary" on.click={leave(event, practicing: none)}>"Wash again"</button>
           if wash.practicing is not none {
-            <button on.click={game.start_over(presses.of_click(event))}>"Practice again"</button>
+            <button on.click={leave(event, practicing: wash.practicing)}>"Practice again"</button>
           } else {
             <button on.click={await share(wash)}>
               <Icon name={icons.clipboard}/>"Copy result"
@@ -51,7 +49,12 @@ pub view ReportScreen(wash: Wash) {
         if game.history.washes > 1 { <AllTime history={game.history}/> }
       </div>
     </section>
-    <section class="panel"><EyeChart chart={game.history.chart}/></section>
+    <section class="panel">
+      <EyeChart
+        chart={game.history.chart}
+        on.practice={leave(value.click, practicing: value.feature)}
+      />
+    </section>
     <section class="panel">
       <h2>"How the laundry fought back"</h2>
       <p class="muted">
@@ -69,6 +72,11 @@ pub view ReportScreen(wash: Wash) {
     // These go with the report, so that none is left over the next heap.
     <toasts.ToastList/>
   </div>
+}
+
+// The report can't be brought back, so each way out of it is a costly button.
+fn leave(click: PointerEvent, practicing: Feature?) {
+  if presses.click_counts(click) { game.start(practicing: practicing) }
 }
 
 // A line never breaks between a number and its noun.

@@ -6,7 +6,6 @@ import ./game
 import ./geometry { Point }
 import ./loads { Load }
 import ./pose { Pose }
-import ./presses
 import ./puppet { Puppet }
 import ./sock { Sock, differences }
 import ./sock_view { Drawing, Ring }
@@ -44,9 +43,7 @@ pub view WelcomeScreen() {
       <p>
         "Clear five heaps as fast as you can, and learn which differences your eye checks last."
       </p>
-      <button class="primary" autofocus on.click={game.start(presses.of_click(event))}>
-        "Start the wash"
-      </button>
+      <button class="primary" autofocus on.click={game.start()}>"Start the wash"</button>
       if game.history.best_ms is some(ms) {
         <p class="best muted">"Your best time is {words.time(Duration.from_ms(ms))}."</p>
       }

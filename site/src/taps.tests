@@ -1,11 +1,40 @@
-// Plays with real fingers, in a real browser.
+// Clicks socks with a mouse, and then plays with fingers, which takes a real browser.
 import random { Rng }
 import test_tabs { BrowserTab, css, wait }
-import ./player { clock, find_pair, lifted, one_toe_skip, parts, running_skips, start_wash }
+import ./player { clock, find_pair, lifted, one_toe_skip, parts, running_skips, sock, start_wash }
 import ./shapes { spot_on, view_box }
 import ./words
 
 with test_tabs
+
+test "a double click on a sock counts as one tap" {
+  tab = start_wash()
+  tab.double_click(css("#sock-11 .toe"))
+  expect tab.attribute(sock(11), "aria-pressed") == "true"
+}
+
+// `double_click` stays on one spot. An event's `detail` is the browser's count of clicks in a row.
+fn click_as(tab: BrowserTab, at: Int, click_count: Int) {
+  tab.fire_event(sock(at), "click", detail: "{click_count}")
+}
+
+test "a quick click on the twin finds the pair, though the browser counts it as a double click" {
+  tab = start_wash()
+  (first, second) = find_pair(tab, [])
+  click_as(tab, first, 1)
+  click_as(tab, second, 2)
+  expect tab.is_visible("Next heap")
+}
+
+test "a click is dropped only if it's a quick one on the sock that was clicked last" {
+  (click_count, is_same_sock) = (each(0..=3), each(true, false))
+  tab = start_wash()
+  (first, second) = find_pair(tab, ["toe"])
+  click_as(tab, first, 1)
+  click_as(tab, if is_same_sock { first } else { second }, click_count)
+  expect tab.attribute(sock(first), "aria-pressed") == "{is_same_sock and click_count >= 2}"
+  expect clock(tab) == if is_same_sock { "0.0 s" } else { "3.0 s" }
+}
 
 fn start_on_phone() -> BrowserTab {
   tab = start_wash(window: (390, 844), has_touch_screen: true)
