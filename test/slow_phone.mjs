@@ -44,6 +44,8 @@ const presses = {
 
 // Taps a button whose result takes `wait` to show, and presses at `spot` after `delay`.
 async function pressDuringWait(tab, button, press, spot, wait, delay) {
+  // Chromium may send no click for a tap that's made before its button has been drawn.
+  await rest(tab, 100);
   const first = await tab.middleOf(button);
   await tab.run(stallAfterClick, wait);
   const start = Date.now();
