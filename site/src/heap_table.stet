@@ -19,7 +19,7 @@ pub HeapRow is fields.Fields
 
 fn row_for(hunt: Hunt, load: Load) -> HeapRow {
   twins = hunt.heap.near_twins()
-  skipped = hunt.skips.above_zero()
+  skipped = hunt.skips().above_zero()
   HeapRow {
     heap: load.title,
     cuff: twins.cuff,

@@ -47,15 +47,15 @@ pub fn History.record(edit self, wash: Wash) -> Bool {
     identical(self, old self) and not result
   } else if is_finished {
     @washes == old @washes + 1
-      and @last_heap_skips == wash.hunt.skips
+      and @last_heap_skips == wash.hunt.skips()
       and @chart.washes.first()?.score == wash.score()
       and @chart.washes[1..] == (old @chart.washes)[..min(old @chart.washes.size, 9)]
   } else {
-    identical(self, History { ..old self, last_heap_skips: wash.hunt.skips }) and not result
+    identical(self, History { ..old self, last_heap_skips: wash.hunt.skips() }) and not result
   }
 
   if wash.practicing is not none { return false }
-  @last_heap_skips = wash.hunt.skips
+  @last_heap_skips = wash.hunt.skips()
   wash.is_on_last_heap()
     and wash.hunt.is_solved
     and @add_wash(wash.time().ms(), wash.skips(), wash.score())

@@ -17,9 +17,6 @@ pub type Outcome = ignored | picked_up | put_down | false_match(FalseMatch) | fo
 pub type Hunt {
   pub readonly heap: Heap,
   pub readonly held: Int? = none,
-  pub readonly false_matches: Int = 0,
-  // How many of the false matches differed in each feature.
-  pub readonly skips: Tally = Tally {},
   // The two socks of each false match.
   pub readonly confused: List<(Sock, Sock)> = [],
   pub readonly hints: List<Feature> = [],
@@ -27,7 +24,6 @@ pub type Hunt {
   searched: Duration = 0s,
 }
   claim if @held is some(at) { 0 <= at < @heap.socks.size }
-  claim every feature: Feature { @skips.at(feature) >= 0 }
   // The puppet remembers its pattern, then its cuff, and then no more.
   claim @hints.size <= 2 and every i, hint in @hints {
     hint == if i == 0 { :pattern } else { :cuff }
@@ -45,8 +41,6 @@ pub spec fn is_untouched(hunt: Hunt) -> Bool {
   hunt.held is none
     and not hunt.is_solved
     and hunt.hints.is_empty()
-    and hunt.false_matches == 0
-    and hunt.skips == Tally {}
     and hunt.confused.is_empty()
     and hunt.searched == 0s
 }
@@ -60,6 +54,21 @@ pub fn Hunt.new(heap: Heap) -> Hunt {
 pub fn Hunt.puppet(self) -> Sock { @heap.socks[@heap.puppet] }
 
 pub fn Hunt.is_true_pair(self, at: Int) -> Bool { at == @heap.puppet or at == @heap.twin }
+
+pub fn Hunt.false_matches(self) -> Int {
+  claim result == @confused.size
+
+  @confused.size
+}
+
+// How many of the false matches differed in each feature.
+pub fn Hunt.skips(self) -> Tally {
+  claim every feature: Feature {
+    result.at(feature) == @confused.count(((a, b)) => a.style(feature) != b.style(feature))
+  }
+
+  Tally.by(feature => @confused.count(((a, b)) => a.style(feature) != b.style(feature)))
+}
 
 // Whether a hint has shown that this sock isn't one of the pair.
 pub fn Hunt.is_ruled_out(self, at: Int) -> Bool {
@@ -111,11 +120,11 @@ pub spec fn is_tap(before: Hunt, at: Int, outcome: Outcome, after: Hunt) -> Bool
     and after.hints == before.hints
     and after.searched == before.searched
     and after.is_solved == (before.is_solved or outcome is :found)
-    and after.false_matches
-      == before.false_matches + (if outcome is :false_match(_) { 1 } else { 0 })
+    and after.false_matches()
+      == before.false_matches() + (if outcome is :false_match(_) { 1 } else { 0 })
     and every feature: Feature {
       spec is_skipped = outcome is :false_match(pair) and pair.skipped.has(feature)
-      after.skips.at(feature) == before.skips.at(feature) + if is_skipped { 1 } else { 0 }
+      after.skips().at(feature) == before.skips().at(feature) + if is_skipped { 1 } else { 0 }
     }
 }
 
@@ -135,7 +144,7 @@ pub fn Hunt.tap(edit self, at: Int) -> Outcome {
     spec is_skipped = is_in_play
       and (old @held is some(held)
         and @heap.socks[held].style(feature) != @heap.socks[at].style(feature))
-    @skips.at(feature) == old @skips.at(feature) + if is_skipped { 1 } else { 0 }
+    @skips().at(feature) == old @skips().at(feature) + if is_skipped { 1 } else { 0 }
   }
 
   if @is_solved or @is_ruled_out(at) { return :ignored }
@@ -151,8 +160,6 @@ pub fn Hunt.tap(edit self, at: Int) -> Outcome {
   }
 
   skipped = differences(@heap.socks[first], @heap.socks[at])
-  @skips = @skips.plus(Tally.by(feature => if skipped.has(feature) { 1 } else { 0 }))
-  @false_matches += 1
   @confused.push((@heap.socks[first], @heap.socks[at]))
   :false_match(FalseMatch { first, second: at, skipped })
 }
@@ -170,8 +177,6 @@ pub spec fn is_hint(before: Hunt, told: Feature?, after: Hunt) -> Bool {
     and after.held == (if keeps_hold { before.held } else { none })
     and identical(after.heap, before.heap)
     and after.searched == before.searched
-    and after.false_matches == before.false_matches
-    and after.skips == before.skips
     and after.confused == before.confused
 }
 
@@ -204,6 +209,6 @@ pub fn Hunt.spend(edit self, time: Duration) {
 // up.
 pub fn Hunt.time(self) -> Duration {
   Duration.from_ms(@searched.ms() / 100 * 100)
-    + false_match_penalty * @false_matches
+    + false_match_penalty * @false_matches()
     + hint_penalty * @hints.size
 }

@@ -23,7 +23,7 @@ test "false matches count against the features that differ, and cost time" {
   for at in [0, 2, 6, 0] { _ = hunt.tap(at) }
 
   hunt.spend(1290ms)
-  expect hunt.skips == Tally { toe: 1, pattern: 2 }
+  expect hunt.skips() == Tally { toe: 1, pattern: 2 }
   expect hunt.held is none and not hunt.is_solved
   expect hunt.time() == 7.2s
 }

@@ -18,7 +18,7 @@ test "each near twin is a chance, and falling for one is a slip" {
 
 test "the same two are one slip, in either order, and with either of the true pair" {
   hunt = after_taps(each([0, 2, 0, 2], [0, 2, 2, 0], [1, 8, 4, 8], [8, 4, 1, 8]))
-  expect Score.of(hunt).slips == Tally { pattern: 1 } and hunt.skips == Tally { pattern: 2 }
+  expect Score.of(hunt).slips == Tally { pattern: 1 } and hunt.skips() == Tally { pattern: 2 }
 }
 
 test "two socks that differ in two features are no slip" {
@@ -29,7 +29,7 @@ test "a heap with a hint gives no chances and no slips, but keeps its skips" {
   var hunt = after_taps([0, 2])
   _ = hunt.take_hint()
   expect Score.of(hunt) == Score { slips: Tally {}, chances: Tally {} }
-  expect hunt.skips == Tally { pattern: 1 }
+  expect hunt.skips() == Tally { pattern: 1 }
 }
 
 test "slips agree with a plain count of the false matches, in a crowded heap" (seed: u32) {

@@ -55,7 +55,7 @@ fn memory(wash: Wash, feature: Feature) -> Text {
 }
 
 fn forecast(wash: Wash) -> Text {
-  skipped = wash.hunt.skips.above_zero()
+  skipped = wash.hunt.skips().above_zero()
   if wash.practicing is not none { return practice_forecast(wash, skipped) }
   if wash.is_on_last_heap() {
     return "That's the whole wash, and I know how you look at socks."

@@ -89,16 +89,17 @@ pub fn Wash.time(self) -> Duration {
 
 pub fn Wash.skips(self) -> Tally {
   claim every feature: Feature {
-    result.at(feature) == (@earlier + [@hunt]).sum(hunt => hunt.skips.at(feature))
+    result.at(feature) == (@earlier + [@hunt]).sum(hunt => hunt.skips().at(feature))
   }
 
-  Tally.by(feature => @hunt.skips.at(feature) + @earlier.sum(hunt => hunt.skips.at(feature)))
+  skips = @earlier.map(hunt => hunt.skips()) + [@hunt.skips()]
+  Tally.by(feature => skips.sum(tally => tally.at(feature)))
 }
 
 pub fn Wash.false_matches(self) -> Int {
-  claim result == @earlier.sum(hunt => hunt.false_matches) + @hunt.false_matches
+  claim result == @earlier.sum(hunt => hunt.false_matches()) + @hunt.false_matches()
 
-  @hunts().sum(hunt => hunt.false_matches)
+  @hunts().sum(hunt => hunt.false_matches())
 }
 
 pub fn Wash.score(self) -> Score {
@@ -114,19 +115,19 @@ pub fn Wash.score(self) -> Score {
 // The skips that the next heap is dealt by. A practice adds one, which is counted nowhere else.
 pub fn Wash.skips_to_deal_by(self) -> Tally {
   claim every feature: Feature {
-    result.at(feature) == @hunt.skips.at(feature) + if @practicing == feature { 1 } else { 0 }
+    result.at(feature) == @hunt.skips().at(feature) + if @practicing == feature { 1 } else { 0 }
   }
 
-  feature = @practicing else return @hunt.skips
-  @hunt.skips.plus(Tally.one(feature))
+  feature = @practicing else return @hunt.skips()
+  @hunt.skips().plus(Tally.one(feature))
 }
 
 pub fn Wash.next_recipe(self) -> Recipe {
-  spec is_even = @practicing is none and every feature: Feature { @hunt.skips.at(feature) <= 0 }
+  spec is_even = @practicing is none and every feature: Feature { @hunt.skips().at(feature) <= 0 }
   claim result.size == @hunt.heap.socks.size + 3
   claim every feature: Feature {
     spec added = result.near_twins.at(feature) - near_twin_pairs(@hunt.heap, feature)
-    if is_even or @hunt.skips.at(feature) > 0 or @practicing == feature {
+    if is_even or @hunt.skips().at(feature) > 0 or @practicing == feature {
       added > 0
     } else {
       added == 0
@@ -149,11 +150,11 @@ pub fn Wash.with_next_heap(self, aspect: F64, edit rng: Rng) -> Wash? {
 
   // The next heap has more near twins in each feature that was skipped or is being practiced, or in
   // all if there's no such feature. In any other it has just as many as this one.
-  spec is_even = @practicing is none and every feature: Feature { @hunt.skips.at(feature) <= 0 }
+  spec is_even = @practicing is none and every feature: Feature { @hunt.skips().at(feature) <= 0 }
   claim if result is some(next) {
     every feature: Feature {
       spec added = near_twin_pairs(next.hunt.heap, feature) - near_twin_pairs(@hunt.heap, feature)
-      if is_even or @hunt.skips.at(feature) > 0 or @practicing == feature {
+      if is_even or @hunt.skips().at(feature) > 0 or @practicing == feature {
         added > 0
       } else {
         added == 0
