@@ -108,15 +108,9 @@ fn heap_aspect() -> F64 {
 pub fn tap(at: Int) {
   read_clock()
   edit current = @wash else return
-  match current.tap(at) {
-    :ignored => return
-    :put_down => announce(:put_down)
-    :picked_up => announce(:picked_up)
-    :false_match(pair) => announce(:false_match(pair))
-    :found => announce(:found)
-  }
-
-  if @news is :false_match(_) | :found { remember() }
+  outcome = current.tap(at) else return
+  announce(:tapped(outcome))
+  if outcome is :false_match(_) | :found { remember() }
 }
 
 fn announce(latest: News) {

@@ -15,7 +15,7 @@ pub view HeapOfSocks(hunt: Hunt, pile: Pile, load: Load) {
   live bounds = pile.bounds()
   live width = @bounds.right - @bounds.left + 2 * margin
   live height = @bounds.bottom - @bounds.top + 2 * margin
-  live false_match: FalseMatch? = if game.news is :false_match(pair) { pair } else { none }
+  live false_match: FalseMatch? = if game.news is :tapped(:false_match(pair)) { pair } else { none }
 
   <svg
     class="heap"

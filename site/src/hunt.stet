@@ -12,7 +12,8 @@ const hint_order: List<Feature> = [:pattern, :cuff]
 // The positions of two socks that the player took for the pair, and how they differ.
 pub data FalseMatch { first: Int, second: Int, skipped: List<Feature> }
 
-pub type Outcome = ignored | picked_up | put_down | false_match(FalseMatch) | found
+// What came of a tap that wasn't ignored.
+pub type Outcome = picked_up | put_down | false_match(FalseMatch) | found
 
 pub type Hunt {
   pub readonly heap: Heap,
@@ -91,15 +92,16 @@ pub fn Hunt.is_candidate(self, at: Int) -> Bool {
 }
 
 // All that a tap does. This and the two like it below are named so that a Wash can claim them too.
-pub spec fn is_tap(before: Hunt, at: Int, outcome: Outcome, after: Hunt) -> Bool {
+pub spec fn is_tap(before: Hunt, at: Int, outcome: Outcome?, after: Hunt) -> Bool {
   spec is_in_play = not before.is_solved and fits_hints(before.heap, before.hints.size, at)
   spec socks = before.heap.socks
   spec is_right_outcome = match outcome {
-    :ignored => not is_in_play and after.held == before.held
-    :picked_up => is_in_play and before.held is none and after.held == at
-    :put_down => is_in_play and before.held == at and after.held is none
-    :found => is_in_play and before.held is some(held) and held != at and socks[held] == socks[at]
-    :false_match(pair) => is_in_play
+    none => not is_in_play and after.held == before.held
+    some(:picked_up) => is_in_play and before.held is none and after.held == at
+    some(:put_down) => is_in_play and before.held == at and after.held is none
+    some(:found) =>
+      is_in_play and before.held is some(held) and held != at and socks[held] == socks[at]
+    some(:false_match(pair)) => is_in_play
       and before.held == pair.first
       and pair.second == at
       and socks[pair.first] != socks[at]
@@ -110,7 +112,7 @@ pub spec fn is_tap(before: Hunt, at: Int, outcome: Outcome, after: Hunt) -> Bool
   }
 
   spec confused = match outcome {
-    :false_match(pair) => before.confused + [(socks[pair.first], socks[at])]
+    some(:false_match(pair)) => before.confused + [(socks[pair.first], socks[at])]
     else => before.confused
   }
 
@@ -119,16 +121,17 @@ pub spec fn is_tap(before: Hunt, at: Int, outcome: Outcome, after: Hunt) -> Bool
     and identical(after.heap, before.heap)
     and after.hints == before.hints
     and after.searched == before.searched
-    and after.is_solved == (before.is_solved or outcome is :found)
+    and after.is_solved == (before.is_solved or outcome is some(:found))
     and after.false_matches()
-      == before.false_matches() + (if outcome is :false_match(_) { 1 } else { 0 })
+      == before.false_matches() + (if outcome is some(:false_match(_)) { 1 } else { 0 })
     and every feature: Feature {
-      spec is_skipped = outcome is :false_match(pair) and pair.skipped.has(feature)
+      spec is_skipped = outcome is some(:false_match(pair)) and pair.skipped.has(feature)
       after.skips().at(feature) == before.skips().at(feature) + if is_skipped { 1 } else { 0 }
     }
 }
 
-pub fn Hunt.tap(edit self, at: Int) -> Outcome {
+// Returns none if the sock is out of the running, or the pair has been found.
+pub fn Hunt.tap(edit self, at: Int) -> Outcome? {
   require 0 <= at < @heap.socks.size
   claim is_tap(old self, at, result, self)
   claim identical(@heap, old @heap)
@@ -147,7 +150,7 @@ pub fn Hunt.tap(edit self, at: Int) -> Outcome {
     @skips().at(feature) == old @skips().at(feature) + if is_skipped { 1 } else { 0 }
   }
 
-  if @is_solved or @is_ruled_out(at) { return :ignored }
+  if @is_solved or @is_ruled_out(at) { return none }
   first = @held.take() else {
     @held = at
     return :picked_up

@@ -6,7 +6,7 @@ test "the true pair wins in either order, and then nothing changes" {
   expect hunt.tap(first) == :picked_up
   expect hunt.tap(second) == :found
   solved = copy hunt
-  expect hunt.tap(0) == :ignored and hunt.take_hint() is none
+  expect hunt.tap(0) is none and hunt.take_hint() is none
   hunt.spend(5s)
   expect hunt == solved
 }
@@ -35,7 +35,7 @@ test "each of two hints rules out more socks, and costs time" {
   expect hunt.held == 6
   expect [0, 1, 2, 3, 4, 5, 6, 7, 8].filter(at => not hunt.is_ruled_out(at)) == [1, 4, 6]
   expect hunt.take_hint() == :cuff
-  expect hunt.held is none and hunt.tap(6) == :ignored
+  expect hunt.held is none and hunt.tap(6) is none
   expect hunt.take_hint() is none
   expect hunt.time() == 20s
 }

@@ -1,5 +1,5 @@
-import ./hunt { FalseMatch }
+import ./hunt { Outcome }
 import ./sock { Feature }
 
 // The latest thing that happened in a heap, which the puppet, the rings and the sound all follow.
-pub type News = dealt | picked_up | put_down | false_match(FalseMatch) | hinted(Feature) | found
+pub type News = dealt | tapped(Outcome) | hinted(Feature)

@@ -37,7 +37,7 @@ test "slips agree with a plain count of the false matches, in a crowded heap" (s
   heap = knit(15, Tally { cuff: 1, heel: 6, toe: 1, pattern: 2 }, edit rng) else panic("gave up")
   var hunt = Hunt(heap), fallen_for = Set<(Feature, Int, Int)>()
   for _ in 0..rng.below(200) {
-    :false_match(pair) = hunt.tap(rng.below(15)) else continue
+    some(:false_match(pair)) = hunt.tap(rng.below(15)) else continue
     [feature] = differences(heap.socks[pair.first], heap.socks[pair.second]) else continue
     ends = [pair.first, pair.second].map(at => if at == heap.twin { heap.puppet } else { at })
     fallen_for.add((feature, min(ends[0], ends[1]), max(ends[0], ends[1])))

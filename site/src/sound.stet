@@ -7,11 +7,11 @@ import ./news { News }
 fn notes_of(news: News) -> List<Int> {
   match news {
     :dealt => []
-    :picked_up => [12]
-    :put_down => [7]
-    :false_match(_) => [-5, -8]
+    :tapped(:picked_up) => [12]
+    :tapped(:put_down) => [7]
+    :tapped(:false_match(_)) => [-5, -8]
     :hinted(_) => [16, 21]
-    :found => [12, 16, 19, 24]
+    :tapped(:found) => [12, 16, 19, 24]
   }
 }
 
@@ -26,7 +26,7 @@ var audio: AudioContext? = none
 
 pub fn toggle() {
   @muted.set(@is_on)
-  play(:picked_up)
+  play(:tapped(:picked_up))
 }
 
 pub fn play(news: News) {

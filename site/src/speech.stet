@@ -10,17 +10,17 @@ pub data Speech { mood: Mood, cry: Text, detail: Text }
 
 pub fn speech(wash: Wash, news: News) -> Speech {
   match news {
-    :dealt | :put_down => Speech {
+    :dealt | :tapped(:put_down) => Speech {
       mood: :lost,
       cry: greetings[wash.earlier.size],
       detail: "Tap the only two socks that match exactly.",
     }
-    :picked_up => Speech {
+    :tapped(:picked_up) => Speech {
       mood: :curious,
       cry: "Ooh, is that me?",
       detail: "Tap its twin, or tap it again to put it down.",
     }
-    :false_match(pair) => Speech {
+    :tapped(:false_match(pair)) => Speech {
       mood: :dismayed,
       cry: "That's not us! +{words.seconds(false_match_penalty)}",
       detail: mismatch(wash, pair),
@@ -30,7 +30,7 @@ pub fn speech(wash: Wash, news: News) -> Speech {
       cry: "Wait, I remember…",
       detail: memory(wash, feature),
     }
-    :found => Speech { mood: :overjoyed, cry: "There you are!", detail: forecast(wash) }
+    :tapped(:found) => Speech { mood: :overjoyed, cry: "There you are!", detail: forecast(wash) }
   }
 }
 

@@ -104,7 +104,7 @@ test "the next heap always has what the puppet promised" {
     second = heap.socks.find_where(other => other != heap.socks[first]) else panic("all alike")
     for at in [first, second, heap.puppet, heap.twin] { _ = wash.tap(at) }
 
-    said = speech(wash, :found).detail
+    said = speech(wash, :tapped(:found)).detail
     wash = wash.with_next_heap(1.0, edit rng) else panic("the wash ended early")
     for feature in differences(heap.socks[first], heap.socks[second]) {
       expect said.contains("{feature.name}s")

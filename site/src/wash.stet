@@ -173,7 +173,7 @@ spec fn changes_only_the_hunt(before: Wash, after: Wash) -> Bool {
     and after.practicing == before.practicing
 }
 
-pub fn Wash.tap(edit self, at: Int) -> Outcome {
+pub fn Wash.tap(edit self, at: Int) -> Outcome? {
   require 0 <= at < @hunt.heap.socks.size
   claim is_tap(old @hunt, at, result, @hunt) and changes_only_the_hunt(old self, self)
 
@@ -187,13 +187,13 @@ pub proof fn two_taps_change_nothing(
   holding: Wash,
   after: Wash,
   at: Size,
-  second: Outcome,
+  second: Outcome?,
 ) {
   require at < before.hunt.heap.socks.size
   require is_tap(before.hunt, at, :picked_up, holding.hunt)
     and changes_only_the_hunt(before, holding)
   require is_tap(holding.hunt, at, second, after.hunt) and changes_only_the_hunt(holding, after)
-  claim second is :put_down and identical(after, before)
+  claim second is some(:put_down) and identical(after, before)
 }
 
 pub fn Wash.take_hint(edit self) -> Feature? {
