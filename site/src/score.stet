@@ -35,24 +35,6 @@ pub fn Score.of(hunt: Hunt) -> Score {
   Score { slips: hunt.heap.near_twins_in(hunt.confused), chances: hunt.heap.near_twins() }
 }
 
-pub fn score_of_all(hunts: [Hunt]) -> Score {
-  claim every feature: Feature {
-    result.slips.at(feature) == hunts.sum(hunt => slips_in(hunt, feature))
-      and result.chances.at(feature) == hunts.sum(hunt => chances_in(hunt, feature))
-  }
-
-  var total = Score { slips: Tally {}, chances: Tally {} }
-  for hunt in hunts {
-    score = Score.of(hunt)
-    total = Score {
-      slips: total.slips.plus(score.slips),
-      chances: total.chances.plus(score.chances),
-    }
-  }
-
-  total
-}
-
 pub fn add_up(scores: [Score]) -> Score {
   claim every feature: Feature {
     result.slips.at(feature) == scores.sum(score => score.slips.at(feature))

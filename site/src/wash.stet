@@ -6,7 +6,7 @@ import ./knitting { knit }
 import ./loads { Load }
 import ./pile { Pile }
 import ./recipe { Recipe, heaps_per_wash }
-import ./score { Score, chances_in, score_of_all, slips_in }
+import ./score { Score, add_up, chances_in, slips_in }
 import ./sock { Feature, Sock }
 import ./tally { Tally }
 import ./tossing { toss }
@@ -109,7 +109,7 @@ pub fn Wash.score(self) -> Score {
       and result.chances.at(feature) == hunts.sum(hunt => chances_in(hunt, feature))
   }
 
-  score_of_all(@hunts())
+  add_up(@hunts().map(hunt => Score.of(hunt)))
 }
 
 // The skips that the next heap is dealt by. A practice adds one, which is counted nowhere else.
