@@ -1,10 +1,10 @@
 // The eye chart: its verdict, a bar for each feature, and the washes that it covers.
 import ./blind_spots { blind_spots, weakest_first }
 import ./chart { Chart }
-import ./findings { verdict }
 import ./ranking_view { Bar }
 import ./score { Score }
 import ./sock { Feature }
+import ./verdict { verdict }
 import ./words
 
 pub data PracticeRequest { feature: Feature, click: PointerEvent }
@@ -23,7 +23,10 @@ pub view EyeChart(chart: Chart, on.practice: PracticeRequest) {
       for feature in weakest_first(@score) {
         <li>
           <strong>"{feature.name}s"</strong>
-          <Bar percent={bar_percent(@score, feature)} is_worst={blind_spots(@score).has(feature)}/>
+          <Bar
+            percent={bar_percent(@score, feature)}
+            is_flagged={blind_spots(@score).has(feature)}
+          />
           <span class="slips">
             {words.slips(@score.slips.at(feature), @score.chances.at(feature))}
           </span>

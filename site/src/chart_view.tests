@@ -79,9 +79,9 @@ test "three heel slips are a blind spot unless luck explains them, and the copie
   if is_blind_spot {
     expect read_chart(tab)[0] == "Your eye checks heels last"
     expect copied.ends_with("and skipped heels most. My eye checks heels last.")
-    expect tab.texts(css(".features li:has(.worst) strong")) == ["heels"]
+    expect tab.texts(css(".features li:has(.flagged) strong")) == ["heels"]
   } else {
-    expect read_chart(tab)[0] == "No blind spot yet" and tab.count(css(".features .worst")) == 0
+    expect read_chart(tab)[0] == "No blind spot yet" and tab.count(css(".features .flagged")) == 0
     expect copied.ends_with("and skipped heels most.")
   }
 }
@@ -162,7 +162,7 @@ test "falling for one toe twin in every heap is a blind spot from the fourth was
     is_named = washes >= 4
     expect read_chart(tab)[0]
       == if is_named { "Your eye checks toes last" } else { "No blind spot yet" }
-    expect tab.count(css(".features li:has(.worst)", showing: "toes")) == Int(is_named)
+    expect tab.count(css(".features li:has(.flagged)", showing: "toes")) == Int(is_named)
     expect (tab.copied() else "").ends_with("My eye checks toes last.") == is_named
     for (after, slips, chances, others) in [(3, 15, 145, 15), (4, 20, 195, 20), (11, 50, 500, 50)] {
       if washes != after { continue }

@@ -21,10 +21,10 @@ text {
   text-anchor: middle;
 }
 
-.worst rect {
+.flagged rect {
   fill: var(--alarm);
 }
 
-.worst text {
+.flagged text {
   fill: white;
 }

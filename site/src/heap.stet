@@ -25,7 +25,7 @@ pub fn Heap.of(socks: [Sock]) -> Heap? {
   claim if result is some(heap) { heap.socks == socks }
 
   (puppet, twin) = try first_match(socks)
-  if not is_only_match(socks, puppet, twin) or not is_even(socks) { return none }
+  if not is_only_match(socks, puppet, twin) or not has_even_styles(socks) { return none }
   Heap { socks, puppet, twin }
 }
 
@@ -47,7 +47,7 @@ fn is_only_match(socks: [Sock], puppet: Int, twin: Int) -> Bool {
   true
 }
 
-fn is_even(socks: [Sock]) -> Bool {
+fn has_even_styles(socks: [Sock]) -> Bool {
   Feature.all.all(feature => {
     [0, 1, 2].all(style => wearers(socks, feature, style) * style_count == socks.size)
   })

@@ -32,7 +32,7 @@
   background: repeating-linear-gradient(120deg, transparent 0 7px, rgb(255 255 255 / 0.35) 7px 9px) #5c7f9c;
 }
 
-.worst .bar {
+.flagged .bar {
   background-color: var(--alarm);
 }
 

@@ -1,5 +1,5 @@
 // A bar for each feature, with the most skipped on top.
-import ./findings { checked_last, ranking }
+import ./skips { most_skipped, ranking }
 import ./tally { Tally }
 
 pub view Ranking(skips: Tally) {
@@ -10,15 +10,16 @@ pub view Ranking(skips: Tally) {
       times = skips.at(feature)
       <li>
         <strong>"{feature.name}s"</strong>
-        <Bar percent={100 * times / @most} is_worst={checked_last(skips).has(feature)}/>
+        <Bar percent={100 * times / @most} is_flagged={most_skipped(skips).has(feature)}/>
         <span class="count">{times.with_noun("skip", "skips")}</span>
       </li>
     }
   </ol>
 }
 
-pub view Bar(percent: Int, is_worst: Bool) {
-  <span class="track" class.worst={is_worst}>
+// A bar that's flagged is red, for whatever reason its caller has.
+pub view Bar(percent: Int, is_flagged: Bool) {
+  <span class="track" class.flagged={is_flagged}>
     <span class="bar" style.width="{percent}%"></span>
   </span>
 }

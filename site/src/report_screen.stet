@@ -4,14 +4,15 @@ import widgets/toasts
 import ./chart_view { EyeChart }
 import ./clothesline { Clothesline }
 import ./diagram { Diagram }
-import ./findings { habit, headline, what_was_skipped }
 import ./game
 import ./heap_table { HeapTable }
 import ./history { History }
 import ./presses
 import ./ranking_view { Ranking }
 import ./score { Score }
+import ./skips { headline, what_was_skipped }
 import ./sock { Feature }
+import ./verdict { habit }
 import ./wash { Wash }
 import ./words
 

@@ -13,7 +13,7 @@ test "the report adds up a wash" {
   finish_wash(tab, 10s, mistakes: [["toe", "toe"], [], ["heel toe"], ["toe"], ["cuff", "heel"]])
   expect tab.texts(css("h1")) == ["You skipped toes most"]
   expect tab.texts(css(".summary")) == ["Five pairs in 1:08.0, with 6 false matches."]
-  expect tab.texts(css(".diagram .worst text")) == ["toe"]
+  expect tab.texts(css(".diagram .flagged text")) == ["toe"]
   expect tab.texts(css(".ranking strong")) == ["toes", "heels", "cuffs", "patterns"]
   expect tab.texts(css(".ranking .count")) == ["4 skips", "2 skips", "1 skip", "0 skips"]
   for row, percent in [100, 50, 25, 0] {
@@ -35,7 +35,7 @@ test "the table keeps cuffs and patterns apart, and the ring is where its label 
   finish_wash(tab, 1s, mistakes: [["pattern"]])
   expect tab.texts(css("tbody tr:nth-child(2) td"))[1..5] == ["1", "1", "1", "5"]
   for (end, center) in [("x2", "cx"), ("y2", "cy")] {
-    expect tab.attribute(css(".worst line"), end)?.to_float()
+    expect tab.attribute(css(".flagged line"), end)?.to_float()
       == tab.attribute(css(".ring circle:first-child"), center)?.to_float()
   }
 }
@@ -70,7 +70,7 @@ test "a wash with no false matches blames no feature" {
   tab = start_wash()
   finish_wash(tab, 1s)
   expect tab.texts(css("h1")) == ["Nothing got past your eye"]
-  expect tab.count(css(".worst")) == 0
+  expect tab.count(css(".flagged")) == 0
   expect tab.texts(css(".ranking .count")) == ["0 skips", "0 skips", "0 skips", "0 skips"]
 }
 

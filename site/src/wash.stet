@@ -123,11 +123,12 @@ pub fn Wash.skips_to_deal_by(self) -> Tally {
 }
 
 pub fn Wash.next_recipe(self) -> Recipe {
-  spec is_even = @practicing is none and every feature: Feature { @hunt.skips().at(feature) <= 0 }
+  spec dwells_on_nothing = @practicing is none
+    and every feature: Feature { @hunt.skips().at(feature) <= 0 }
   claim result.size == @hunt.heap.socks.size + 3
   claim every feature: Feature {
     spec added = result.near_twins.at(feature) - near_twin_pairs(@hunt.heap, feature)
-    if is_even or @hunt.skips().at(feature) > 0 or @practicing == feature {
+    if dwells_on_nothing or @hunt.skips().at(feature) > 0 or @practicing == feature {
       added > 0
     } else {
       added == 0
@@ -150,11 +151,12 @@ pub fn Wash.with_next_heap(self, aspect: F64, edit rng: Rng) -> Wash? {
 
   // The next heap has more near twins in each feature that was skipped or is being practiced, or in
   // all if there's no such feature. In any other it has just as many as this one.
-  spec is_even = @practicing is none and every feature: Feature { @hunt.skips().at(feature) <= 0 }
+  spec dwells_on_nothing = @practicing is none
+    and every feature: Feature { @hunt.skips().at(feature) <= 0 }
   claim if result is some(next) {
     every feature: Feature {
       spec added = near_twin_pairs(next.hunt.heap, feature) - near_twin_pairs(@hunt.heap, feature)
-      if is_even or @hunt.skips().at(feature) > 0 or @practicing == feature {
+      if dwells_on_nothing or @hunt.skips().at(feature) > 0 or @practicing == feature {
         added > 0
       } else {
         added == 0

@@ -1,12 +1,11 @@
-// What a player's false matches say about her eye.
-import ./blind_spots { blind_spots }
-import ./score { Score }
+// Which features were skipped most, and how that's put into words. It's a plain count, which makes
+// no allowance for luck.
 import ./sock { Feature }
 import ./tally { Tally }
 import ./words
 
-// The features that were skipped most. Several may tie, and there are none if nothing was skipped.
-pub fn checked_last(skips: Tally) -> List<Feature> {
+// Several features may tie, and there are none if nothing was skipped.
+pub fn most_skipped(skips: Tally) -> List<Feature> {
   claim every feature: Feature {
     result.has(feature)
       == (skips.at(feature) > 0 and every other: Feature { skips.at(feature) >= skips.at(other) })
@@ -26,29 +25,19 @@ pub fn ranking(skips: Tally) -> List<Feature> {
 
 // One wash is too little for a verdict, so its headline says only what happened.
 pub fn headline(skips: Tally) -> Text {
-  if checked_last(skips).is_empty() { return "Nothing got past your eye" }
+  if most_skipped(skips).is_empty() { return "Nothing got past your eye" }
   "You skipped {what_was_skipped(skips)}"
 }
 
 // This follows the word "skipped".
 pub fn what_was_skipped(skips: Tally) -> Text {
-  last = checked_last(skips)
-  if last.is_empty() { return "nothing" }
-  if last.size == Feature.all.size { return "everything equally" }
-  "{words.plurals(last)} most"
+  most = most_skipped(skips)
+  if most.is_empty() { return "nothing" }
+  if most.size == Feature.all.size { return "everything equally" }
+  "{words.plurals(most)} most"
 }
 
 expect headline(Tally {}) == "Nothing got past your eye"
 expect headline(Tally { cuff: 1, toe: 2 }) == "You skipped toes most"
 expect headline(Tally { cuff: 1, heel: 3, pattern: 3 }) == "You skipped heels and patterns most"
 expect headline(Tally.by(_ => 2)) == "You skipped everything equally"
-
-// Such as "checks heels last", or none if there's no blind spot.
-pub fn habit(score: Score) -> Text? {
-  spots = blind_spots(score)
-  if spots.is_empty() { none } else { "checks {words.plurals(spots)} last" }
-}
-
-pub fn verdict(score: Score) -> Text {
-  if habit(score) is some(found) { "Your eye {found}" } else { "No blind spot yet" }
-}
