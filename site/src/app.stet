@@ -8,10 +8,10 @@ import ./welcome_screen { WelcomeScreen }
 
 view Page() {
   <main on.keydown={commands.press(event)} on.pointerdown={pointer_down(event)}>
-    if game.wash is some(wash) {
-      if game.stage == :reporting { <ReportScreen wash={wash}/> } else { <PlayScreen wash={wash}/> }
-    } else {
-      <WelcomeScreen/>
+    match (game.stage, game.wash) {
+      (:playing | :paused, some(wash)) => <PlayScreen wash={wash}/>
+      (:reporting, some(wash)) => <ReportScreen wash={wash}/>
+      (:welcome, _) | (_, none) => <WelcomeScreen/>
     }
   </main>
 }

@@ -18,7 +18,7 @@ pub const all: List<shortcuts.Command<Command>> = [
 var listener = shortcuts.Listener()
 
 pub fn press(event: KeyEvent) {
-  if game.stage != :playing { return }
+  if game.stage is :paused | :reporting { return }
   steer(event)
 
   // A key that's held down mustn't spend both hints, or press the button that a find has focused.

@@ -8,10 +8,13 @@ import ./sock { Feature }
 import ./sound
 import ./wash { Wash }
 
-pub type Stage = playing | paused | reporting
+pub type Stage = welcome | playing | paused | reporting
 
-pub var stage = Stage.playing
+pub var stage = Stage.welcome
+
+// This is none just while the stage is :welcome.
 pub var wash: Wash? = none
+
 pub var news = News.dealt
 pub var is_new_best = false
 
@@ -61,7 +64,7 @@ pub fn start_over() {
 
 pub fn stop_practicing() {
   @wash = none
-  @stage = :playing
+  @stage = :welcome
 }
 
 pub fn deal_next_heap() {
