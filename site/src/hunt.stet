@@ -19,7 +19,7 @@ pub type Hunt {
   pub readonly heap: Heap,
   pub readonly held: Int? = none,
   // The two socks of each false match.
-  pub readonly confused: List<(Sock, Sock)> = [],
+  pub readonly false_matches: List<(Sock, Sock)> = [],
   pub readonly hints: List<Feature> = [],
   pub readonly is_solved: Bool = false,
   searched: Duration = 0s,
@@ -42,7 +42,7 @@ pub spec fn is_untouched(hunt: Hunt) -> Bool {
   hunt.held is none
     and not hunt.is_solved
     and hunt.hints.is_empty()
-    and hunt.confused.is_empty()
+    and hunt.false_matches.is_empty()
     and hunt.searched == 0s
 }
 
@@ -56,19 +56,13 @@ pub fn Hunt.puppet(self) -> Sock { @heap.socks[@heap.puppet] }
 
 pub fn Hunt.is_true_pair(self, at: Int) -> Bool { at == @heap.puppet or at == @heap.twin }
 
-pub fn Hunt.false_matches(self) -> Int {
-  claim result == @confused.size
-
-  @confused.size
-}
-
 // How many of the false matches differed in each feature.
 pub fn Hunt.skips(self) -> Tally {
   claim every feature: Feature {
-    result.at(feature) == @confused.count(((a, b)) => a.style(feature) != b.style(feature))
+    result.at(feature) == @false_matches.count(((a, b)) => a.style(feature) != b.style(feature))
   }
 
-  Tally.by(feature => @confused.count(((a, b)) => a.style(feature) != b.style(feature)))
+  Tally.by(feature => @false_matches.count(((a, b)) => a.style(feature) != b.style(feature)))
 }
 
 // Whether a hint has shown that this sock isn't one of the pair.
@@ -111,19 +105,18 @@ pub spec fn is_tap(before: Hunt, at: Int, outcome: Outcome?, after: Hunt) -> Boo
       }
   }
 
-  spec confused = match outcome {
-    some(:false_match(pair)) => before.confused + [(socks[pair.first], socks[at])]
-    else => before.confused
+  spec false_matches = match outcome {
+    some(:false_match(pair)) => before.false_matches + [(socks[pair.first], socks[at])]
+    else => before.false_matches
   }
 
   is_right_outcome
-    and after.confused == confused
+    and after.false_matches == false_matches
     and identical(after.heap, before.heap)
     and after.hints == before.hints
     and after.searched == before.searched
     and after.is_solved == (before.is_solved or outcome is some(:found))
-    and after.false_matches()
-      == before.false_matches() + (if outcome is some(:false_match(_)) { 1 } else { 0 })
+    // A false match counts a skip for just the features in which its socks differ.
     and every feature: Feature {
       spec is_skipped = outcome is some(:false_match(pair)) and pair.skipped.has(feature)
       after.skips().at(feature) == before.skips().at(feature) + if is_skipped { 1 } else { 0 }
@@ -134,21 +127,11 @@ pub spec fn is_tap(before: Hunt, at: Int, outcome: Outcome?, after: Hunt) -> Boo
 pub fn Hunt.tap(edit self, at: Int) -> Outcome? {
   require 0 <= at < @heap.socks.size
   claim is_tap(old self, at, result, self)
-  claim identical(@heap, old @heap)
 
   // Tapping both of the true pair always wins, and nothing else does.
   claim @is_solved
     == (old @is_solved
       or (old @held is some(held) and held != at and @is_true_pair(held) and @is_true_pair(at)))
-
-  // The second sock of a match counts a skip for just the features in which the two differ.
-  spec is_in_play = not old @is_solved and not old @is_ruled_out(at)
-  claim every feature: Feature {
-    spec is_skipped = is_in_play
-      and (old @held is some(held)
-        and @heap.socks[held].style(feature) != @heap.socks[at].style(feature))
-    @skips().at(feature) == old @skips().at(feature) + if is_skipped { 1 } else { 0 }
-  }
 
   if @is_solved or @is_ruled_out(at) { return none }
   first = @held.take() else {
@@ -163,7 +146,7 @@ pub fn Hunt.tap(edit self, at: Int) -> Outcome? {
   }
 
   skipped = differences(@heap.socks[first], @heap.socks[at])
-  @confused.push((@heap.socks[first], @heap.socks[at]))
+  @false_matches.push((@heap.socks[first], @heap.socks[at]))
   :false_match(FalseMatch { first, second: at, skipped })
 }
 
@@ -180,7 +163,7 @@ pub spec fn is_hint(before: Hunt, told: Feature?, after: Hunt) -> Bool {
     and after.held == (if keeps_hold { before.held } else { none })
     and identical(after.heap, before.heap)
     and after.searched == before.searched
-    and after.confused == before.confused
+    and after.false_matches == before.false_matches
 }
 
 // Returns the feature that the puppet has remembered, or none if it has no more hints.
@@ -212,6 +195,6 @@ pub fn Hunt.spend(edit self, time: Duration) {
 // up.
 pub fn Hunt.time(self) -> Duration {
   Duration.from_ms(@searched.ms() / 100 * 100)
-    + false_match_penalty * @false_matches()
+    + false_match_penalty * @false_matches.size
     + hint_penalty * @hints.size
 }

@@ -22,7 +22,11 @@ pub spec fn chances_in(hunt: Hunt, feature: Feature) -> Int {
 pub spec fn slips_in(hunt: Hunt, feature: Feature) -> Int {
   opaque
 
-  if hunt.hints.is_empty() { listed_near_twin_pairs(hunt.heap, hunt.confused, feature) } else { 0 }
+  if hunt.hints.is_empty() {
+    listed_near_twin_pairs(hunt.heap, hunt.false_matches, feature)
+  } else {
+    0
+  }
 }
 
 pub fn Score.of(hunt: Hunt) -> Score {
@@ -32,7 +36,7 @@ pub fn Score.of(hunt: Hunt) -> Score {
   }
 
   if not hunt.hints.is_empty() { return Score { slips: Tally {}, chances: Tally {} } }
-  Score { slips: hunt.heap.near_twins_in(hunt.confused), chances: hunt.heap.near_twins() }
+  Score { slips: hunt.heap.near_twins_in(hunt.false_matches), chances: hunt.heap.near_twins() }
 }
 
 pub fn add_up(scores: [Score]) -> Score {

@@ -52,9 +52,14 @@ fn deal(
 ) -> Wash {
   proved require earlier.size < 5 and recipe.size == 12 + 3 * earlier.size
   proved require every hunt in earlier { hunt.is_solved }
-  claim result.hunt.heap.near_twins() == recipe.near_twins
+  claim every feature: Feature {
+    near_twin_pairs(result.hunt.heap, feature) == recipe.near_twins.at(feature)
+  }
 
   heap = knit(recipe.size, recipe.near_twins, edit rng) else panic("a heap couldn't be knitted")
+  spec counted = heap.near_twins()
+  prove every feature: Feature { counted.at(feature) == near_twin_pairs(heap, feature) }
+
   Wash { earlier, hunt: Hunt(heap), pile: toss(recipe.size, aspect, edit rng), practicing }
 }
 
@@ -97,9 +102,9 @@ pub fn Wash.skips(self) -> Tally {
 }
 
 pub fn Wash.false_matches(self) -> Int {
-  claim result == @earlier.sum(hunt => hunt.false_matches()) + @hunt.false_matches()
+  claim result == @earlier.sum(hunt => hunt.false_matches.size) + @hunt.false_matches.size
 
-  @hunts().sum(hunt => hunt.false_matches())
+  @hunts().sum(hunt => hunt.false_matches.size)
 }
 
 pub fn Wash.score(self) -> Score {
@@ -109,7 +114,11 @@ pub fn Wash.score(self) -> Score {
       and result.chances.at(feature) == hunts.sum(hunt => chances_in(hunt, feature))
   }
 
-  add_up(@hunts().map(hunt => Score.of(hunt)))
+  // The prover follows these sums through a loop, and gives up on them through `map`.
+  var scores = List<Score>()
+  for hunt in @hunts() { scores.push(Score.of(hunt)) }
+
+  add_up(scores)
 }
 
 // The skips that the next heap is dealt by. A practice adds one, which is counted nowhere else.
@@ -122,19 +131,7 @@ pub fn Wash.skips_to_deal_by(self) -> Tally {
   @hunt.skips().plus(Tally.one(feature))
 }
 
-pub fn Wash.next_recipe(self) -> Recipe {
-  spec dwells_on_nothing = @practicing is none
-    and every feature: Feature { @hunt.skips().at(feature) <= 0 }
-  claim result.size == @hunt.heap.socks.size + 3
-  claim every feature: Feature {
-    spec added = result.near_twins.at(feature) - near_twin_pairs(@hunt.heap, feature)
-    if dwells_on_nothing or @hunt.skips().at(feature) > 0 or @practicing == feature {
-      added > 0
-    } else {
-      added == 0
-    }
-  }
-
+fn Wash.next_recipe(self) -> Recipe {
   Recipe { size: @hunt.heap.socks.size, near_twins: @hunt.heap.near_twins() }.next(
     @skips_to_deal_by()
   )
@@ -151,12 +148,12 @@ pub fn Wash.with_next_heap(self, aspect: F64, edit rng: Rng) -> Wash? {
 
   // The next heap has more near twins in each feature that was skipped or is being practiced, or in
   // all if there's no such feature. In any other it has just as many as this one.
-  spec dwells_on_nothing = @practicing is none
-    and every feature: Feature { @hunt.skips().at(feature) <= 0 }
+  spec skips = @hunt.skips()
+  spec dwells_on_nothing = @practicing is none and every feature: Feature { skips.at(feature) <= 0 }
   claim if result is some(next) {
     every feature: Feature {
       spec added = near_twin_pairs(next.hunt.heap, feature) - near_twin_pairs(@hunt.heap, feature)
-      if dwells_on_nothing or @hunt.skips().at(feature) > 0 or @practicing == feature {
+      if dwells_on_nothing or skips.at(feature) > 0 or @practicing == feature {
         added > 0
       } else {
         added == 0
