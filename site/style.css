@@ -16,12 +16,48 @@
   --font-sans: ui-rounded, "Nunito", "Varela Round", "Trebuchet MS", system-ui, sans-serif;
   --font-heading: var(--font-sans);
 
-  /* This is a rem for whatever can't wrap. It grows past 16 pixels with the browser's font only
-     while the window stays 20 of it wide, as the narrowest is. */
-  --narrow-rem: min(1rem, max(16px, 100vw / 20));
-
   /* The socks' colors are chosen to be told apart on a light ground. */
   color-scheme: only light;
+}
+
+/* The browser's font may be larger than 16 pixels, and one rule holds it back wherever it wouldn't
+   fit: a rem grows past 16 pixels only as far as the window has room. That room is the window's
+   size over the number of rems that have to fit in it. Each number is written as the size, in
+   pixels, at which growth begins, over 16.
+
+   There's one room for parts that can't wrap, and a larger one for words, which can.
+   - On a screen that scrolls, words have all the room they need, and are sized in plain rems. Parts
+     are sized by --narrow-rem.
+   - On the play screen, parts are sized in plain rems, which the root's font size holds back.
+     --narrow-rem is the same there. Words are sized by --word-rem. */
+:root {
+  /* The narrowest window is 320 pixels wide. */
+  --room-for-parts: calc(100vw / (320 / 16));
+  --narrow-rem: min(1rem, max(16px, var(--room-for-parts)));
+}
+
+/* The layouts that are named here are those of play_screen.css. */
+html:has(.play) {
+  /* Parts stay a rem clear of the Narrow and Short layouts. */
+  --room-for-parts: min(100vw / (608 / 16 + 1), 100vh / (320 / 16 + 1));
+
+  /* Words need a window that's wider than Tiny, and half a rem higher than the lowest, which is 200
+     pixels. */
+  --room-for-words: min(100vw / (544 / 16), 100vh / (208 / 16));
+
+  font-size: min(100%, max(16px, var(--room-for-parts)));
+
+  /* This is for the font-size of an element that inherits the browser's own from .play. */
+  --word-rem: min(1em, max(16px, var(--room-for-words)));
+}
+
+@media (orientation: portrait) {
+  /* Both stay a rem clear of the Short layout. Parts need the width of the narrowest window, and
+     words need four fifths of it. */
+  html:has(.play) {
+    --room-for-parts: min(100vw / (320 / 16), 100vh / (448 / 16 + 1));
+    --room-for-words: min(100vw / (256 / 16), 100vh / (448 / 16 + 1));
+  }
 }
 
 /* The wall of a laundry room. */

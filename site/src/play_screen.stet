@@ -4,15 +4,12 @@ import ./clothesline { Clothesline }
 import ./game
 import ./heap_view { HeapOfSocks }
 import ./hunt { hint_penalty }
-import ./lifted_sock { LiftedSock }
+import ./narrator { Narrator }
 import ./pause_dialog { PauseDialog }
 import ./presses
-import ./puppet { Puppet }
 import ./ranking_view { Ranking }
 import ./recipe { heaps_per_wash }
-import ./sock { Feature }
 import ./sound
-import ./speech { speech }
 import ./taps
 import ./wash { Wash }
 import ./words
@@ -70,41 +67,6 @@ pub view PlayScreen(wash: Wash) {
       <Narrator wash={wash}/>
       <NextStep wash={wash}/>
     </aside>
-  </div>
-}
-
-view Narrator(wash: Wash) {
-  live said = speech(wash, game.news)
-  live known: List<Feature> = if wash.hunt.is_solved { Feature.all } else { wash.hunt.hints }
-  live lifted: Int? = if game.stage == :paused { none } else { wash.hunt.held }
-
-  // The words scroll in a small window, and new ones are read from their start.
-  task rewind {
-    restart on @said
-
-    Window.scroll("words", 0, 0)
-  }
-
-  <div class="bubble" class.holding={@lifted is not none}>
-    <p id="words" role="status"><strong>{@said.cry}</strong> " " <span>{@said.detail}</span></p>
-    if @lifted is some(at) {
-      // The keyboard has Escape for this.
-      <div
-        class="hand"
-        role="presentation"
-        on.pointerdown={taps.pointer_down_on(at, event)}
-        on.click={taps.click_on_lifted_sock()}
-      >
-        <LiftedSock
-          sock={wash.hunt.heap.socks[at]}
-          pose={wash.pile.layers[at].pose}
-          load={wash.load()}
-        />
-      </div>
-    }
-  </div>
-  <div class="portrait">
-    <Puppet sock={wash.hunt.puppet()} load={wash.load()} known={@known} mood={@said.mood}/>
   </div>
 }
 
