@@ -48,8 +48,8 @@ That prints:
 ### The sock in your hand
 
 - A sock is *lifted* into the puppet's speech bubble for just as long as it's held, however it was picked up. Pointing at a sock, or going to it by the arrows, doesn't lift it.
-- It shows whole there, bent and turned just as it lies in the heap, and both have the same glow. It isn't raised where it lies, since about two socks in three would then cover a feature of another.
-- A tap on either puts it down. So do a false match, the find and a hint that rules it out, and a new heap begins with none held. A pause hides it with the rest.
+- It shows whole there, bent and turned just as it lies. It still shows in the heap too, and has the same glow in both places. It isn't raised where it lies, since about two socks in three would then cover a feature of another.
+- A tap on it, in either place, puts it down. So do a false match, the find and a hint that rules it out, and a new heap begins with none held. A pause hides it with the rest.
 - Lifting costs no time, and moves neither a sock nor the focus.
 
 ### Taps and clicks
@@ -58,7 +58,7 @@ That prints:
 - Fingers that overlap on one sock, or on it and its lifted copy, are one tap, which comes as the first of them leaves.
 - A finger is dragged once it has gone more than 15 pixels, and then no finger that's down is a tap. A pinch is no tap either, and it zooms.
 - A mouse's double click on a sock is one tap. A quick click on another sock is a tap of its own, even if the browser takes the two for a double click.
-- Hint ignores a press that begins before a new heap, a hint or the end of a pause has shown, however long the wait, or within half a second after. The buttons that leave the report do the same as the report shows. So a double tap on Hint buys one hint, and one on See what you skip leaves the report open.
+- Hint ignores a press that begins before a new heap, a hint or the end of a pause has shown, however long the wait, or within half a second after. The buttons that leave the report wait in the same way for the report. So a double tap on Hint buys one hint, and one on See what you skip leaves the report open.
 
 ### Keys
 
@@ -82,7 +82,7 @@ That prints:
 - Its first heap has two near twins of that kind, and one of each other kind. Each later heap is dealt as if that feature had been skipped once more than it was. That extra skip costs nothing, and is shown nowhere.
 - Start over begins the same practice again, and Stop practicing goes to the first screen.
 - Its report counts the slips and chances of that feature alone, and also shows the chart and the all-time line.
-- A practice changes neither the chart, the best time, the count of washes, the all-time skips nor the start of the next wash.
+- A practice leaves the chart, the best time, the count of washes, the all-time skips and the start of the next wash as they were.
 
 ### What's saved
 
@@ -117,7 +117,7 @@ The proofs cover the game's rules for every input, and don't cover the page. So 
 | **Giveaways** | Colors and patterns come in exact thirds. Until a hint or the find, any sock can be picked up. A pair isn't on the clothesline until it's found. | The pair has no favorite color, pattern, layer, place or side up, and its near twins are no clue. Neither its drawing nor the puppet gives it away. |
 | **How socks lie** | The circles that stand for a sock's body never touch those that stand for the features of a sock below it. | The circles really cover the sock that's drawn, and its cuff, heel, toe and the pattern on its foot. A tap goes to the sock that shows there. Socks are bent and flipped, and washes differ. |
 | **A wash's score** | The heaps have their sizes, and are solved in turn. A tap, a hint or passing time moves no sock, and changes no earlier heap. A heap's clock stops at the find. The wash's skips and false matches are the sums of its heaps'. | Every time that's shown is right, including pauses, penalties and the best time. So are the all-time skips. |
-| **The next heap** | A false match counts a skip for just the features that differ. The wash's next heap has more near twins in each feature that was skipped or is being practiced, and just as many in any other. If there's no such feature, it has more in all four. | The new near twins are shared out as they should be. The last heap's skips reach the next wash. The puppet's promise about the next heap is kept. |
+| **The next heap** | A false match counts a skip for just the features that differ. The wash's next heap has more near twins in each feature that was skipped or is being practiced, and just as many in any other. If there's no such feature, it has more in all four. | The new near twins are split evenly, and any that's left over goes to the feature that was skipped most. The last heap's skips reach the next wash. The puppet's promise about the next heap is kept. |
 | **Hints** | The two hints rule out just the socks with another pattern, and then those with another cuff, so they never rule out the pair. A hint changes no sock and no skip, and puts the held sock down only if it rules it out. | The puppet says and shows the right thing, and the right socks fade. |
 | **The report** | The features that it picks are those with the most skips, and its bars are in order. | Its wording and its bars' lengths are right. |
 | **The sock in your hand** | Picking a sock up and putting it down changes nothing, though the clock runs on. No sock is held after a false match or the find, or as a heap begins. | The lift shows just the held sock, whole, in its own colors, pattern and pose, and hides it in a pause. It's in sight, is clear of the heap and moves no sock. |

@@ -57,6 +57,9 @@ fn deal(
   }
 
   heap = knit(recipe.size, recipe.near_twins, edit rng) else panic("a heap couldn't be knitted")
+
+  // `knit` speaks of what `near_twins` returns, and the proof is slow without this link to its
+  // spec.
   spec counted = heap.near_twins()
   prove every feature: Feature { counted.at(feature) == near_twin_pairs(heap, feature) }
 
