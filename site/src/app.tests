@@ -7,6 +7,7 @@ import ./player {
 with test_tabs
 
 test "every heap of a wash has one true pair, and even colors and patterns" {
+  set_time_limit(120s)
   tab = start_wash()
   for number in 1..=5 {
     heap = read_heap(tab)

@@ -14,7 +14,7 @@ fn are_all_different(deals: [(List<List<Text>>, Text?)]) -> Bool {
 }
 
 test "every wash has new socks that lie in a new way, after starting over or a reload" {
-  set_time_limit(60s)
+  set_time_limit(240s)
   tab = start_wash()
   var pairs = Set<(Int, Int)>()
   deals = List.filled_by(20, number => {

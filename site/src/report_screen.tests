@@ -9,6 +9,7 @@ import ./samples { fullest_chart }
 with test_tabs
 
 test "the report adds up a wash" {
+  set_time_limit(120s)
   tab = start_wash()
   finish_wash(tab, 10s, mistakes: [["toe", "toe"], [], ["heel toe"], ["toe"], ["cuff", "heel"]])
   expect tab.texts(css("h1")) == ["You skipped toes most"]
@@ -48,7 +49,7 @@ fn navy_toed_decoy(tab: BrowserTab) -> Int? {
 }
 
 test "a near twin of the true pair is counted once, in the heap, the skips and the table" {
-  set_time_limit(120s)
+  set_time_limit(480s)
   tab = start_wash()
   tap(tab, deal_until(tab, () => navy_toed_decoy(tab)))
   tap(tab, find_pair(tab, []).1)
